@@ -1,0 +1,115 @@
+// The whole island, a second at a time. The brief's three rules are claimed here.
+import ./demand { Appliance }
+import ./diesel { Diesel }
+import ./evenings { Evening }
+import ./heaters { Heaters }
+import ./hydro { Hydro, Percent }
+import ./mains { Frequency, TownClock }
+import ./protection { Protection, Street }
+
+// This opening meets the lamps and the heaters exactly, so every evening begins in balance.
+const first_gate = 56
+
+// These are all the things that the player can do to the grid.
+pub type Order = set_gate(Percent) | switch_diesel | switch_heaters
+
+pub type Grid {
+  pub readonly evening: Evening,
+  pub readonly frequency: Frequency,
+  pub readonly hydro: Hydro,
+  pub readonly diesel: Diesel,
+  pub readonly heaters: Heaters,
+  pub readonly protection: Protection,
+  pub readonly clock: TownClock,
+
+  // The frequency during each second so far, which is also the cycles generated in that second.
+  pub readonly trace: List<Int>,
+}
+  // The town clock has counted exactly the cycles that were generated.
+  claim @clock.microcycles == @trace.sum()
+  // No street is ever lit while the frequency is under its posted figure.
+  claim every street: Street {
+    if @protection.is_lit(street) { @frequency >= street.cut_below }
+  }
+  claim @trace.size <= evenings.seconds_long
+
+pub fn Grid.new(evening: Evening) -> Grid {
+  Grid {
+    evening,
+    frequency: mains.nominal,
+    hydro: Hydro(first_gate, evening.pond_percent),
+    diesel: Diesel(evening.fuel_minutes),
+    heaters: Heaters(),
+    protection: Protection(),
+    clock: TownClock(),
+    trace: [],
+  }
+}
+
+pub fn Grid.second(self) -> Int { @trace.size }
+
+pub fn Grid.is_over(self) -> Bool { @second() == evenings.seconds_long }
+
+pub fn Grid.is_lit(self, street: Street) -> Bool { @protection.is_lit(street) }
+
+pub fn Grid.supply(self) -> Int { @hydro.watts() + @diesel.watts }
+
+pub fn Grid.demand(self) -> Int {
+  rated = demand.rated_watts(@evening.happenings(), @second(), @protection, @heaters.watts())
+  mains.drawn_at(@frequency, rated)
+}
+
+// Returns how many of these appliances are switched on in a street, and have power.
+pub fn Grid.running(self, appliance: Appliance, street: Street) -> Int {
+  if not @is_lit(street) { return 0 }
+  @evening.happenings().sum(it => {
+    if it.appliance == appliance and it.street == street { it.switched_on(@second()) } else { 0 }
+  })
+}
+
+// This is negative if the town clock is slow.
+pub fn Grid.clock_error_ms(self) -> Int { @clock.shown_ms() - @second() * 1000 }
+
+pub fn Grid.obey(edit self, order: Order) {
+  // The player reaches the pitch, the streets and the clock only by way of supply and demand.
+  claim @frequency == old @frequency and @protection == old @protection
+  claim @clock == old @clock and @trace == old @trace
+
+  match order {
+    :set_gate(setting) => @hydro.set_gate(setting)
+    :switch_diesel => @diesel.start_or_stop()
+    :switch_heaters => @heaters.postpone_or_release()
+  }
+}
+
+pub fn Grid.run_for_a_second(edit self) {
+  require not @is_over()
+
+  // Pitch rises just when supply exceeds demand, and falls just when it's short.
+  spec surplus = old @supply() - old @demand()
+  claim (@frequency > old @frequency) == (surplus > 0 and old @frequency < mains.runaway)
+  claim (@frequency < old @frequency) == (surplus < 0 and old @frequency > 0)
+
+  // A street is cut off just when the frequency drops under its posted figure.
+  claim every street: Street {
+    if (old self).is_lit(street) { @is_lit(street) == (@frequency >= street.cut_below) }
+  }
+
+  // Nobody loses their lights while there's enough power to go round.
+  claim every street: Street {
+    if surplus >= 0 and (old self).is_lit(street) { @is_lit(street) }
+  }
+
+  // The clock advances by this second's cycles.
+  claim @clock.microcycles == old @clock.microcycles + old @frequency
+  claim @trace == old @trace + [old @frequency]
+
+  next = mains.swing(@frequency, @supply(), @demand())
+  @trace.push(@frequency)
+  @clock.run_for_a_second(@frequency)
+  @hydro.run_for_a_second()
+  @diesel.run_for_a_second()
+  @heaters.run_for_a_second(has_power: @protection.is_lit(demand.heater_street))
+  @frequency = next
+  @protection.watch_for_a_second(next)
+}
