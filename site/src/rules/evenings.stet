@@ -12,8 +12,8 @@ pub table Evening | day: Str    | title: Str             | pond_percent: u8 | fu
 
 pub table advice(evening: Evening) -> Str {
   :monday    => "There's plenty of water. Follow the kettles with the gate, and postpone the heaters for the tea break."
-  :wednesday => "The saws will want more than the turbine can give. Start the diesel six minutes ahead of them."
-  :saturday  => "The pond is low, and every kettle goes on at half time. You'll need all three controls."
+  :wednesday => "The saws will want more than the turbine can give. Start the diesel four minutes ahead of them."
+  :saturday  => "The pond is low, and every kettle goes on at half time. Spend the diesel's fuel well."
 }
 
 pub fn Evening.happenings(self) -> [Happening] {
@@ -36,8 +36,8 @@ const monday: List<Happening> = [
   kettles(4, :shore, at: 4, notice: "Supper"),
   saws(1, :boatyard, at: 14, until: 22, notice: "A late job"),
   kettles(3, :quarry, at: 19),
-  kettles(9, :shore, at: 27, notice: "The ferry's in"),
-  kettles(26, :hall, at: 39, notice: "Tea break"),
+  kettles(7, :shore, at: 27, notice: "The ferry's in"),
+  kettles(24, :hall, at: 39, notice: "Tea break"),
   kettles(4, :brae, at: 50),
 ]
 

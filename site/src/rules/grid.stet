@@ -13,6 +13,8 @@ const first_gate = 56
 // These are all the things that the player can do to the grid.
 pub type Order = set_gate(Percent) | switch_diesel | switch_heaters
 
+pub data Outage { street: Street, from: Int, until: Int? = none }
+
 pub type Grid {
   pub readonly evening: Evening,
   pub readonly frequency: Frequency,
@@ -20,6 +22,7 @@ pub type Grid {
   pub readonly diesel: Diesel,
   pub readonly heaters: Heaters,
   pub readonly protection: Protection,
+  pub readonly outages: List<Outage>,
   pub readonly clock: TownClock,
 
   // The frequency during each second so far, which is also the cycles generated in that second.
@@ -41,6 +44,7 @@ pub fn Grid.new(evening: Evening) -> Grid {
     diesel: Diesel(evening.fuel_minutes),
     heaters: Heaters(),
     protection: Protection(),
+    outages: [],
     clock: TownClock(),
     trace: [],
   }
@@ -112,4 +116,16 @@ pub fn Grid.run_for_a_second(edit self) {
   @heaters.run_for_a_second(has_power: @protection.is_lit(demand.heater_street))
   @frequency = next
   @protection.watch_for_a_second(next)
+  log_outages(edit @outages, @protection, @trace.size)
+}
+
+fn log_outages(edit outages: List<Outage>, protection: Protection, second: Int) {
+  for street in Street.all {
+    open = outages.find_where(outage => outage.street == street and outage.until is none)
+    if open is some(at) {
+      if protection.is_lit(street) { outages[at].until = second }
+    } else if not protection.is_lit(street) {
+      outages.push(Outage { street, from: second })
+    }
+  }
 }

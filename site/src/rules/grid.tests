@@ -47,3 +47,22 @@ test "no run of orders stops an evening short" (evening: Evening, orders: List<(
     expect grid.supply() >= 0 and grid.demand() > 0
   }
 }
+
+test "the log has an outage for just the seconds that a street was dark" {
+  var grid = Grid(:monday), dark = List<(Int, Street)>()
+  while not grid.is_over() {
+    grid.obey(:set_gate(if grid.second() % 900 < 300 { 10 } else { 75 }))
+    grid.run_for_a_second()
+    for street in Street.all {
+      if not grid.is_lit(street) { dark.push((grid.second(), street)) }
+    }
+  }
+
+  var logged = List<(Int, Street)>()
+  for outage in grid.outages {
+    for second in outage.from..(outage.until else 3601) { logged.push((second, outage.street)) }
+  }
+
+  expect grid.outages.count(outage => outage.street == :quarry) > 1
+  expect logged.sorted_by(((second, street)) => (second, Int(street))) == dark
+}
