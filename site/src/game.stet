@@ -1,0 +1,51 @@
+// The page's state: which screen is up, and the evening that's being played.
+import ./rules/evenings { Evening }
+import ./rules/grid { Grid, Order }
+
+// An hour on the island takes three minutes.
+pub const ms_per_island_second = 50.0
+
+// A longer gap between frames than this is a stall, and the player isn't charged for it.
+const longest_frame_ms = 250.0
+
+pub type Phase = welcome | playing | report
+
+pub var phase = Phase.welcome
+pub var island = Grid(:monday)
+
+pub fn choose(evening: Evening) {
+  @island = Grid(evening)
+  @phase = :welcome
+}
+
+pub fn begin() {
+  @island = Grid(@island.evening)
+  @phase = :playing
+}
+
+pub fn give(order: Order) {
+  if @phase == :playing { @island.obey(order) }
+}
+
+pub fn set_gate(percent: Int) { give(:set_gate(percent.clamp(0, 100))) }
+
+pub fn open_gate() { set_gate(@island.hydro.setting + 2) }
+
+pub fn close_gate() { set_gate(@island.hydro.setting - 2) }
+
+task run_the_evening {
+  run while @phase == :playing
+
+  var last_frame = await Window.next_frame(), unspent_ms = 0.0
+  while not @island.is_over() {
+    now = await Window.next_frame()
+    unspent_ms += min(now - last_frame, longest_frame_ms)
+    last_frame = now
+    while unspent_ms >= ms_per_island_second and not @island.is_over() {
+      @island.run_for_a_second()
+      unspent_ms -= ms_per_island_second
+    }
+  }
+
+  @phase = :report
+}

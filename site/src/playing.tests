@@ -1,0 +1,25 @@
+// What the page tests share.
+import test_tabs { BrowserTab, css, open_tab, wait }
+
+// A frame is five seconds on the island, which keeps a whole evening quick to test.
+pub fn open_the_page() -> BrowserTab {
+  tab = open_tab("/")
+  tab.set_frame_rate(4)
+  tab
+}
+
+// The island's time starts from the first frame.
+pub fn begin(tab: BrowserTab, button: Str = "Begin the evening") {
+  tab.click(button)
+  wait(260ms)
+}
+
+pub fn begin_monday() -> BrowserTab {
+  tab = open_the_page()
+  begin(tab)
+  tab
+}
+
+pub fn pass_minutes(minutes: Int) { wait(3s * minutes) }
+
+pub fn text_at(tab: BrowserTab, selector: Str) -> Text { tab.texts(css(selector)).join(" | ") }

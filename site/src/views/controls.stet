@@ -1,0 +1,137 @@
+// The three things that the keeper can work.
+import icons { Icon }
+import ../game
+import ../rules/demand
+import ../rules/diesel { Diesel }
+import ../rules/heaters { Heaters }
+import ./words
+
+pub view Controls() {
+  <div class="controls"><WaterGate/><DieselPanel/><HeaterPanel/></div>
+}
+
+view WaterGate() {
+  live hydro = game.island.hydro
+
+  <section class="panel gate" aria-label="Water">
+    <header>
+      <h2><Icon name={icons.droplets}/>"Water gate"</h2>
+      <strong>{words.kilowatts(@hydro.watts())}</strong>
+    </header>
+    <div class="winch">
+      <button class="icon" aria-label="Close the gate a little" on.click={game.close_gate()}>
+        <Icon name={icons.minus}/>
+      </button>
+      <input
+        type="range"
+        aria-label="Water gate"
+        min="0"
+        max="100"
+        autofocus
+        style.--opened="{@hydro.gate_percent()}%"
+        value={Int(@hydro.setting)}
+        on.input={game.set_gate(value)}
+      />
+      <button class="icon" aria-label="Open the gate a little" on.click={game.open_gate()}>
+        <Icon name={icons.plus}/>
+      </button>
+    </div>
+    <p class="state" class.trouble={@hydro.is_starved()}>
+      if @hydro.is_starved() {
+        "The pond is dry. Only the stream is left."
+      } else {
+        "More water raises the pitch."
+      }
+    </p>
+    <Reserve
+      name="Pond"
+      left={@hydro.pond_percent()}
+      full={100}
+      reading="{@hydro.pond_percent()}%"
+    />
+  </section>
+}
+
+view DieselPanel() {
+  live engine = game.island.diesel
+
+  <section class="panel diesel" aria-label="Diesel">
+    <header>
+      <h2><Icon name={icons.fuel}/>"Diesel"</h2>
+      <strong>{words.kilowatts(@engine.watts)}</strong>
+    </header>
+    <button
+      class="lever"
+      class.thrown={@engine.is_on()}
+      disabled={@engine.fuel_seconds == 0}
+      on.click={game.give(:switch_diesel)}
+    >
+      if @engine.is_on() { "Stop the diesel" } else { "Start the diesel" }
+    </button>
+    <p class="state" class.trouble={@engine.fuel_seconds == 0}>{diesel_state(@engine)}</p>
+    <Reserve
+      name="Fuel"
+      left={@engine.fuel_seconds}
+      full={Int(game.island.evening.fuel_minutes) * 60}
+      reading={words.minutes(@engine.fuel_seconds)}
+    />
+  </section>
+}
+
+fn diesel_state(engine: Diesel) -> Text {
+  match engine.engine {
+    :warming(left) => "Warming up, {words.minutes(left)} to go"
+    :running if engine.watts < diesel.full_watts => "Taking up the load"
+    :running => "At full power"
+    :stopped if engine.fuel_seconds == 0 => "Out of fuel"
+    :stopped if engine.watts > 0 => "Running down"
+    :stopped =>
+      "{words.kilowatts(diesel.full_watts)}, after {words.minutes(diesel.warm_up_seconds)} to warm"
+  }
+}
+
+view HeaterPanel() {
+  live tanks = game.island.heaters
+  live is_too_cold = not @tanks.is_postponed and not @tanks.can_be_postponed()
+  live has_power = game.island.is_lit(demand.heater_street)
+
+  <section class="panel heaters" aria-label="Heaters">
+    <header>
+      <h2><Icon name={icons.bath}/>"Heaters"</h2>
+      <strong>
+        {words.kilowatts(if @has_power { @tanks.watts() } else { 0 })}
+      </strong>
+    </header>
+    <button
+      class="lever"
+      class.thrown={@tanks.is_postponed}
+      disabled={@is_too_cold}
+      on.click={game.give(:switch_heaters)}
+    >
+      if @tanks.is_postponed { "Let them heat" } else { "Postpone them" }
+    </button>
+    <p class="state" class.trouble={@is_too_cold or not @has_power}>
+      if @has_power { {heater_state(@tanks)} } else { "{demand.heater_street.title} is cut off" }
+    </p>
+    <Reserve
+      name="Hot water"
+      left={@tanks.seconds_in_hand()}
+      full={Heaters().seconds_in_hand()}
+      reading={words.minutes(@tanks.seconds_in_hand())}
+    />
+  </section>
+}
+
+fn heater_state(tanks: Heaters) -> Text {
+  if tanks.is_postponed { return "Off, and cooling" }
+  if not tanks.can_be_postponed() { return "Too cold to wait" }
+  if tanks.is_catching_up() { "Catching up" } else { "Keeping the baths hot" }
+}
+
+view Reserve(name: Str, left: Int, full: Int, reading: Str) {
+  <div class="reserve" class.low={left * 5 < full}>
+    <span>{name}</span>
+    <div class="level"><div style.width="{left * 100 / full}%"></div></div>
+    <span class="reading">{reading}</span>
+  </div>
+}
