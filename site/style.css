@@ -44,6 +44,8 @@ button.primary { background: var(--brass); color: var(--ink); font-weight: 700; 
 .when { margin: 0; color: var(--faint); }
 .when time { color: var(--cream); font-weight: 700; }
 
+.desk { display: grid; grid-template-columns: 16rem 1fr 13.5rem; gap: var(--gutter); }
+
 .panel {
   display: flex;
   flex-direction: column;
@@ -57,6 +59,21 @@ button.primary { background: var(--brass); color: var(--ink); font-weight: 700; 
 .panel > header { display: flex; align-items: center; gap: 0.4rem; white-space: nowrap; }
 .panel > header strong { margin-left: auto; }
 .panel h2 { display: flex; align-items: center; gap: 0.4rem; margin: 0; font-size: 1.1rem; }
+
+.paper { border: 0; border-radius: 0.2rem; background: var(--cream); color: var(--ink); }
+
+.towel {
+  border-color: transparent;
+  background:
+    repeating-linear-gradient(0deg, #c8503c26 0 14px, transparent 0 28px),
+    repeating-linear-gradient(90deg, #c8503c26 0 14px, transparent 0 28px),
+    #eee3cf;
+}
+
+@media (max-width: 70rem) {
+  .desk { grid-template-columns: repeat(2, minmax(0, 1fr)); }
+  .desk .controls { grid-area: 1 / 1 / auto / -1; }
+}
 
 @media (max-width: 44rem) {
   :root { --gutter: 0.4rem; }

@@ -1,5 +1,7 @@
 import ./game
 import ./views/controls { Controls }
+import ./views/meters { Meters }
+import ./views/posted_order { PostedOrder }
 import ./views/words
 
 view Page() {
@@ -13,9 +15,10 @@ view Page() {
       }
     </header>
     if game.phase == :playing {
-      <Controls/>
+      <div class="desk"><Meters/><Controls/><PostedOrder/></div>
     } else {
-      <button class="primary" on.click={game.begin()}>"Begin the evening"</button>
+      <button class="primary" on.click={game.begin(is_by_ear: true)}>"Play by ear"</button>
+      <button on.click={game.begin(is_by_ear: false)}>"Play with the meters"</button>
     }
   </main>
 }

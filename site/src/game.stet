@@ -13,14 +13,25 @@ pub type Phase = welcome | playing | report
 pub var phase = Phase.welcome
 pub var island = Grid(:monday)
 
+// A tea towel over the meters leaves only the sound to go by.
+pub var is_covered = false
+pub var has_looked = false
+
 pub fn choose(evening: Evening) {
   @island = Grid(evening)
   @phase = :welcome
 }
 
-pub fn begin() {
+pub fn begin(is_by_ear: Bool) {
   @island = Grid(@island.evening)
+  @is_covered = is_by_ear
+  @has_looked = not is_by_ear
   @phase = :playing
+}
+
+pub fn move_towel() {
+  @is_covered = not @is_covered
+  @has_looked = true
 }
 
 pub fn give(order: Order) {

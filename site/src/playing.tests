@@ -8,15 +8,9 @@ pub fn open_the_page() -> BrowserTab {
   tab
 }
 
-// The island's time starts from the first frame.
-pub fn begin(tab: BrowserTab, button: Str = "Begin the evening") {
-  tab.click(button)
-  wait(260ms)
-}
-
 pub fn begin_monday() -> BrowserTab {
   tab = open_the_page()
-  begin(tab)
+  tab.click("Play with the meters")
   tab
 }
 

@@ -1,4 +1,6 @@
 // How the page writes its figures.
+import ../rules/mains
+import ../rules/verdict
 
 // The seconds are counted from seven o'clock.
 pub fn time_of_day(second: Int) -> Text { "{7 + second / 3600}:{(second / 60 % 60).zero_pad(2)}" }
@@ -8,6 +10,19 @@ pub fn kilowatts(watts: Int) -> Text { "{(watts + 500) / 1000} kW" }
 // This rounds up, so that it says 0 only when there's no time left.
 pub fn minutes(seconds: Int) -> Text { "{seconds.ceil_div(60)} min" }
 
+pub fn hertz(frequency: Int, places: Int = 2) -> Text {
+  "{(F64(frequency) / F64(mains.hertz)).to_fixed(places)} Hz"
+}
+
+pub fn pitch(frequency: Int) -> Text {
+  cents = verdict.cents(frequency)
+  if cents == 0 { return "true to the piano" }
+  cents.abs().with_noun("cent", "cents") + if cents < 0 { " flat" } else { " sharp" }
+}
+
 expect [0, 59, 540, 3600].map(time_of_day) == ["7:00", "7:00", "7:09", "8:00"]
 expect [499, 500, 56_000].map(kilowatts) == ["0 kW", "1 kW", "56 kW"]
 expect [0, 1, 60, 61].map(minutes) == ["0 min", "1 min", "1 min", "2 min"]
+
+expect [49_000_000, 50_000_100, 50_030_000].map(pitch)
+  == ["35 cents flat", "true to the piano", "1 cent sharp"]

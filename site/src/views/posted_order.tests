@@ -1,0 +1,22 @@
+import test_tabs { css, wait }
+import ../playing { begin_monday, text_at }
+
+with test_tabs
+
+test "the streets go off just as the notice says" {
+  tab = begin_monday()
+  streets = ["Quarry Road", "Boatyard Lane", "Shore Street", "Manse Brae", "Hall Square"]
+  expect text_at(tab, ".posted .street") == streets.join(" | ")
+  expect text_at(tab, ".posted .limit") == "48.0 Hz | 47.5 Hz | 47.0 Hz | 46.5 Hz | 45.0 Hz"
+
+  tab.type("Water gate", "0")
+  for _ in 0..30 {
+    wait(1s)
+    hertz = text_at(tab, ".figure").replace(" Hz", "").to_float() else panic("no reading")
+    passed = [48.0, 47.5, 47.0, 46.5, 45.0].count(limit => hertz < limit)
+    expect text_at(tab, ".posted .cut .street") == streets[..passed].join(" | ")
+  }
+
+  expect tab.count(css(".posted .cut")) == 5
+  expect text_at(tab, ".heaters strong, .heaters .state") == "0 kW | Manse Brae is cut off"
+}
