@@ -23,7 +23,8 @@
   --font-heading: "Iowan Old Style", Palatino, Georgia, "Liberation Serif", serif;
 }
 
-body { background: var(--night); color: var(--cream); font-variant-numeric: tabular-nums; }
+h1, h2, h3 { font-family: var(--font-heading); }
+html, body, main { background: var(--night); color: var(--cream); font-variant-numeric: tabular-nums; }
 
 main {
   display: flex;
@@ -43,6 +44,11 @@ button.primary { background: var(--brass); color: var(--ink); font-weight: 700; 
 .masthead h1 { margin: 0; font-size: 1.6rem; font-style: italic; color: var(--lamp); }
 .when { margin: 0; color: var(--faint); }
 .when time { color: var(--cream); font-weight: 700; }
+
+.stage { display: grid; grid-template-columns: 760fr 480fr; gap: var(--gutter); }
+.stage figure { position: relative; margin: 0; border-radius: var(--radius); overflow: hidden; }
+.stage figure > svg { display: block; width: 100%; }
+.stage figcaption { margin: 0; }
 
 .desk { display: grid; grid-template-columns: 16rem 1fr 13.5rem; gap: var(--gutter); }
 
@@ -77,8 +83,13 @@ button.primary { background: var(--brass); color: var(--ink); font-weight: 700; 
 
 @media (max-width: 44rem) {
   :root { --gutter: 0.4rem; }
+  .stage { grid-template-columns: 1fr; }
   main { padding-inline: var(--gutter); }
   .masthead { gap: 0.4rem; font-size: 0.8rem; }
   .masthead h1 { font-size: 1.15rem; }
   .panel { gap: 0.25rem; padding: 0.4rem 0.6rem; }
+}
+
+@media (prefers-reduced-motion: reduce) {
+  .stage * { animation: none !important; }
 }

@@ -1,5 +1,6 @@
 import ./game
 import ./views/controls { Controls }
+import ./views/island { Island }
 import ./views/meters { Meters }
 import ./views/posted_order { PostedOrder }
 import ./views/words
@@ -14,6 +15,7 @@ view Page() {
         </p>
       }
     </header>
+    <div class="stage"><Island/></div>
     if game.phase == :playing {
       <div class="desk"><Meters/><Controls/><PostedOrder/></div>
     } else {

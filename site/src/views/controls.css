@@ -24,8 +24,12 @@ input {
   touch-action: none;
   background: linear-gradient(90deg, var(--water) var(--opened), var(--well) 0) center / 100% 0.9rem no-repeat;
 }
+input::-webkit-slider-runnable-track { height: auto; background: none; }
+input::-moz-range-track, input::-moz-range-progress { background: none; }
 input::-webkit-slider-thumb {
   appearance: none;
+  margin: 0;
+  border: 0;
   width: 1.1rem;
   height: 2.5rem;
   border-radius: 0.35rem;

@@ -20,6 +20,13 @@ pub fn pitch(frequency: Int) -> Text {
   cents.abs().with_noun("cent", "cents") + if cents < 0 { " flat" } else { " sharp" }
 }
 
+// A cycle is two hundredths of a second, so two places are exact.
+pub fn clock_error(ms: Int) -> Text {
+  if ms == 0 { return "dead right" }
+  "{(F64(ms.abs()) / 1000.0).to_fixed(2)} s " + if ms < 0 { "slow" } else { "fast" }
+}
+
+expect [-61_020, 0, 20].map(clock_error) == ["61.02 s slow", "dead right", "0.02 s fast"]
 expect [0, 59, 540, 3600].map(time_of_day) == ["7:00", "7:00", "7:09", "8:00"]
 expect [499, 500, 56_000].map(kilowatts) == ["0 kW", "1 kW", "56 kW"]
 expect [0, 1, 60, 61].map(minutes) == ["0 min", "1 min", "1 min", "2 min"]
