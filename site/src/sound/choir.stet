@@ -16,7 +16,8 @@ table formants(vowel: Vowel) -> [F64; 3] {
   :u => [350.0, 720.0, 2600.0]
 }
 
-const formant_levels = [1.0, 0.7, 0.3]
+// The signs alternate, or neighboring resonances would cancel the notes that lie between them.
+const formant_levels = [-1.2, 0.9, -0.45]
 
 type Singer { cords: Oscillator, vibrato: Oscillator, waver: F64 = 1.0 }
 
@@ -59,7 +60,9 @@ fn Section.shape(edit self, hertz: F64, vowel: Vowel, elapsed: F64) {
 
   size = if @part == :men { 0.88 } else { 1.05 }
   for i, edit formant in @mouth {
-    center = formant.hertz.toward(formants(vowel)[i] * size, min(elapsed / 0.05, 1.0))
+    // A singer opens wider for a high note, which would otherwise be above the first resonance.
+    wanted = max(formants(vowel)[i] * size, 1.1 * hertz)
+    center = formant.hertz.toward(wanted, min(elapsed / 0.05, 1.0))
     formant.resonance.tune(center, 130.0 + 0.04 * center, @step)
   }
 
@@ -76,7 +79,7 @@ fn Section.voice(edit self) -> F64 {
     buzz += singer_levels[i] * singer.cords.sawtooth(@hertz.value * singer.waver * @step)
   }
 
-  var voiced = 0.45 * @chest.toward(buzz, 1500.0 * @step)
+  var voiced = 0.7 * @chest.toward(buzz, 1500.0 * @step)
   for i, edit formant in @mouth { voiced += formant_levels[i] * formant.resonance.filter(buzz) }
 
   voiced

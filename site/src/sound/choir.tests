@@ -16,3 +16,10 @@ test "every vowel is heard, and dies away when there's nothing to sing" {
   after = record((edit mix, seconds) => men.sing(edit mix, none, seconds, 1.0))
   expect peak(after[8000..]) < 0.0001
 }
+
+test "the note itself is strong on every vowel, so that it beats against the piano's" {
+  tone = Tone { ..long_g, hertz: each(200.0, 376.0, 500.0, 670.0), vowel: each(Vowel.all) }
+  var altos = Section(:altos, step)
+  sung = record((edit mix, seconds) => altos.sing(edit mix, tone, seconds, 1.0))
+  expect listening.strength(sung, tone.hertz) > 0.015
+}

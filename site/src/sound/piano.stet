@@ -21,8 +21,8 @@ pub fn Piano.follow(edit self, part: Part, tone: Tone?, seconds: F64) {
     held_for = note.until - seconds
 
     // A string has a bright attack, and then a long tail. The higher overtones go first.
-    @strings.strike(hertz, 0.05 * level, 0.16, held_for: held_for)
-    @strings.strike(hertz, 0.06 * level, 2.2 / (1.0 + 0.5 * F64(i)), held_for: held_for)
+    @strings.strike(hertz, 0.035 * level, 0.16, held_for: held_for)
+    @strings.strike(hertz, 0.045 * level, 2.2 / (1.0 + 0.5 * F64(i)), held_for: held_for)
   }
 }
 

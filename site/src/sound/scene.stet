@@ -1,0 +1,53 @@
+// All that the synthesizer is told about the island.
+import ../rules/demand { Appliance }
+import ../rules/diesel { Diesel }
+import ../rules/evenings { Evening }
+import ../rules/grid { Grid }
+import ../rules/mains
+import ../rules/protection { Street }
+import ./songs
+
+pub data Scene {
+  // This is the evening whose round is being sung, and how far in. Without a time, it just runs on.
+  rehearsal: Evening? = none,
+  seconds: F64? = none,
+
+  // The mains' frequency, as a share of 50 Hz.
+  pitch: F64 = 1.0,
+  is_hall_lit: Bool = false,
+  dark_streets: Int = 0,
+  kettles: Int = 0,
+  saws: Int = 0,
+
+  // The diesel's speed, as a share of its usual one.
+  diesel_speed: F64 = 0.0,
+  is_over: Bool = false,
+}
+
+pub fn Scene.of(grid: Grid) -> Scene {
+  if grid.is_over() { return Scene { is_over: true } }
+  pitch = F64(grid.frequency) / F64(mains.nominal)
+  Scene {
+    rehearsal: grid.evening,
+    seconds: songs.seconds_long * F64(grid.second()) / F64(evenings.seconds_long),
+    pitch,
+    is_hall_lit: grid.is_lit(:hall),
+    dark_streets: Street.all.count(street => not grid.is_lit(street)),
+    kettles: running_anywhere(grid, :kettle),
+    saws: running_anywhere(grid, :saw),
+    diesel_speed: speed_of(grid.diesel, pitch),
+  }
+}
+
+fn running_anywhere(grid: Grid, appliance: Appliance) -> Int {
+  Street.all.sum(street => grid.running(appliance, street))
+}
+
+// The diesel gathers speed as it warms, and is then locked to the mains.
+fn speed_of(engine: Diesel, pitch: F64) -> F64 {
+  match engine.engine {
+    :warming(left) => 1.0 - 0.75 * F64(left) / F64(diesel.warm_up_seconds)
+    :running => pitch
+    :stopped => pitch * F64(engine.watts) / F64(diesel.full_watts)
+  }
+}

@@ -1,0 +1,62 @@
+import ../rules/evenings { Evening }
+import ./listening { loudest_between, peak, rate, strength }
+
+const rehearsing = Scene { rehearsal: :monday, is_hall_lit: true }
+
+// Returns the next second of what the left ear hears.
+fn Synth.hear(edit self, scene: Scene) -> List<F64> {
+  @follow(scene)
+  var block = List.filled(256, F32(0.0))
+  listening.record((edit samples, _) => {
+    @fill(edit block)
+    for i, edit sample in samples { sample = F64(block[2 * i]) }
+  })
+}
+
+fn first_second(scene: Scene) -> List<F64> {
+  var synth = Synth(F64(rate))
+  synth.hear(scene)
+}
+
+test "at 47 Hz the hum, the saw and the choir all sink, and the piano stays" {
+  heard = first_second(Scene { ..rehearsing, pitch: 0.94 })
+  expect loudest_between(heard, 85, 97) == 94 and loudest_between(heard, 98, 110) == 100
+  expect loudest_between(heard, 360, 390) == 376
+  expect loudest_between(heard, 391, 420) == 400 and strength(heard, 400.0) > 0.02
+  expect loudest_between(first_second(Scene { saws: 1, pitch: 0.94 }), 1100, 1210) == 1128
+}
+
+test "in a dark hall the choir stops, and the piano plays on" {
+  heard = first_second(Scene { ..rehearsing, pitch: 0.94, is_hall_lit: false })
+  lit = first_second(Scene { ..rehearsing, pitch: 0.94 })
+  expect strength(heard, 376.0) < strength(lit, 376.0) / 10.0
+  expect strength(heard, 400.0) > 0.02
+}
+
+test "each thing makes a sound, which dies away to true silence" {
+  var synth = Synth(F64(rate))
+  scene =
+    each(rehearsing, Scene { kettles: 4 }, Scene { diesel_speed: 0.3 }, Scene { is_over: true })
+  expect peak(synth.hear(scene)) > 0.02
+  for _ in 0..24 { _ = synth.hear(Scene {}) }
+  expect peak(synth.hear(Scene {})) == 0.0
+}
+
+test "the music jumps to the island's time" {
+  // After 28 seconds, the men are holding the E above middle C.
+  heard = first_second(Scene { ..rehearsing, seconds: 28.0 })
+  expect strength(heard, 336.4) > 0.02 and strength(first_second(rehearsing), 336.4) < 0.002
+}
+
+test "the busiest moment leaves some headroom" {
+  busy = Scene {
+    ..rehearsing,
+    rehearsal: each(Evening.all),
+    seconds: 72.0,
+    kettles: 46,
+    saws: 5,
+    diesel_speed: 1.0,
+  }
+
+  expect peak(first_second(busy)) < 0.7
+}
