@@ -40,11 +40,6 @@ button:not(.primary, .ghost, .plain) { background: #2a3e53; border-color: #48617
 button:not(.primary, .ghost, .plain):hover:enabled { border-color: var(--cream); }
 button.primary { background: var(--brass); color: var(--ink); font-weight: 700; }
 
-.masthead { display: flex; align-items: center; gap: 0.75rem; min-height: 2.25rem; white-space: nowrap; }
-.masthead h1 { margin: 0; font-size: 1.6rem; font-style: italic; color: var(--lamp); }
-.when { margin: 0; color: var(--faint); }
-.when time { color: var(--cream); font-weight: 700; }
-
 .stage { display: grid; grid-template-columns: 760fr 480fr; gap: var(--gutter); }
 .stage figure { position: relative; margin: 0; border-radius: var(--radius); overflow: hidden; }
 .stage figure > svg { display: block; width: 100%; }
@@ -85,8 +80,6 @@ button.primary { background: var(--brass); color: var(--ink); font-weight: 700; 
   :root { --gutter: 0.4rem; }
   .stage { grid-template-columns: 1fr; }
   main { padding-inline: var(--gutter); }
-  .masthead { gap: 0.4rem; font-size: 0.8rem; }
-  .masthead h1 { font-size: 1.15rem; }
   .panel { gap: 0.25rem; padding: 0.4rem 0.6rem; }
 }
 

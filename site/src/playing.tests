@@ -1,5 +1,15 @@
 // What the page tests share.
 import test_tabs { BrowserTab, css, open_tab, wait }
+import ./sound/scene { Scene }
+import ./speaker { Loudspeaker }
+
+pub data Silence {}
+
+pub Silence is Loudspeaker {
+  fn switch_on(self) {}
+
+  fn play(self, _scene: Scene, _is_muted: Bool) {}
+}
 
 // A frame is five seconds on the island, which keeps a whole evening quick to test.
 pub fn open_the_page() -> BrowserTab {

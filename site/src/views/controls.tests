@@ -1,7 +1,8 @@
 import test_tabs
-import ../playing { begin_monday, pass_minutes, text_at }
+import ../playing { Silence, begin_monday, pass_minutes, text_at }
+import ../speaker { Loudspeaker }
 
-with test_tabs
+with test_tabs, Loudspeaker = Silence {}
 
 test "the turbine follows the gate after a while, and the pond goes down" {
   tab = begin_monday()

@@ -1,7 +1,8 @@
 import test_tabs { css }
-import ../playing { begin_monday, pass_minutes, text_at }
+import ../playing { Silence, begin_monday, pass_minutes, text_at }
+import ../speaker { Loudspeaker }
 
-with test_tabs
+with test_tabs, Loudspeaker = Silence {}
 
 test "kettles show over their own street, and hold the town clock back" {
   tab = begin_monday()

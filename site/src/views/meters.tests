@@ -1,7 +1,8 @@
 import test_tabs { css }
-import ../playing { begin_monday, open_the_page, pass_minutes, text_at }
+import ../playing { Silence, begin_monday, open_the_page, pass_minutes, text_at }
+import ../speaker { Loudspeaker }
 
-with test_tabs
+with test_tabs, Loudspeaker = Silence {}
 
 test "the meters show a shortfall and what it has done to the pitch" {
   tab = begin_monday()

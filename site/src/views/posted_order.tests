@@ -1,7 +1,8 @@
 import test_tabs { css, wait }
-import ../playing { begin_monday, text_at }
+import ../playing { Silence, begin_monday, text_at }
+import ../speaker { Loudspeaker }
 
-with test_tabs
+with test_tabs, Loudspeaker = Silence {}
 
 test "the streets go off just as the notice says" {
   tab = begin_monday()

@@ -1,7 +1,7 @@
 .water { fill: #4d9cc0; }
 .pipe { fill: none; stroke: #101c28; stroke-width: 11; }
-.flowing { fill: none; stroke: var(--water); stroke-dasharray: 9 3; animation: flow 0.5s linear infinite; }
-.stream { stroke: #4d9cc0; stroke-width: 2; animation-duration: 1.2s; }
+.flowing { fill: none; stroke: var(--water); stroke-dasharray: 9 3; }
+.stream { stroke: #4d9cc0; stroke-width: 2; }
 .sluice { fill: var(--brass); stroke: var(--brass); stroke-width: 2; stroke-linecap: round; }
 .wheel { fill: none; stroke: #4a2f22; stroke-width: 2.5; }
 
@@ -12,7 +12,6 @@
 .smoke circle:nth-child(3) { animation-delay: 1.2s; }
 .smoke circle:nth-child(4) { animation-delay: 1.8s; }
 
-@keyframes flow { to { stroke-dashoffset: -12; } }
 @keyframes rise {
   from { opacity: 0.9; scale: 0.4; }
   to { opacity: 0; scale: 2.2; translate: 18px -42px; }

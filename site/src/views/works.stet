@@ -14,9 +14,18 @@ view Pond() {
 
   <path fill="#162733" d="M 8 92 L 54 138 H 116 V 92 Z"/>
   <path class="water" d="M 54 138 l {-@depth} {-@depth} H 116 V 138 Z"/>
-  <path class="stream flowing" d="M 22 50 q -14 16 -4 26 t -6 20 L 54 137"/>
+  <path
+    class="stream flowing"
+    stroke-dashoffset={-0.5 * F64(game.island.second())}
+    d="M 22 50 q -14 16 -4 26 t -6 20 L 54 137"
+  />
   <path class="pipe" d={@pipe}/>
-  <path class="penstock flowing" d={@pipe} stroke-width={F64(@hydro.watts() / 1000) * 0.08}/>
+  <path
+    class="penstock flowing"
+    stroke-dashoffset={-game.island.second()}
+    d={@pipe}
+    stroke-width={F64(@hydro.watts() / 1000) * 0.08}
+  />
   <path fill="#7b8496" d="M 112 86 h 12 l 9 56 h -21 Z"/>
   <g class="sluice" transform="translate(0 {-F64(@hydro.gate_percent()) * 0.2})">
     <path d="M 118 124 V 82 m -7 0 h 14"/>
