@@ -1,6 +1,7 @@
 import ./game
 import ./speaker { Loudspeaker }
 import ./views/controls { Controls }
+import ./views/hall { Hall }
 import ./views/island { Island }
 import ./views/masthead { Masthead }
 import ./views/meters { Meters }
@@ -17,7 +18,7 @@ fn begin(is_by_ear: Bool) {
 view Page() {
   <main class="dark">
     <Masthead/>
-    <div class="stage"><Island/></div>
+    <div class="stage"><Island/><Hall/></div>
     if game.phase == :playing {
       <div class="desk"><Meters/><Controls/><PostedOrder/></div>
     } else {

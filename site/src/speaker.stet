@@ -11,7 +11,7 @@ pub port Loudspeaker {
 
 pub var is_muted = false
 
-live heard = if game.phase == :welcome { Scene {} } else { Scene.of(game.island) }
+pub live heard = if game.phase == :welcome { Scene {} } else { Scene.of(game.island) }
 
 pub fn mute_or_unmute() { @is_muted = not @is_muted }
 

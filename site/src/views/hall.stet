@@ -1,0 +1,88 @@
+// The rehearsal. It's drawn from the same Scene as the sound, so the two can't disagree.
+import ../game
+import ../rules/mains
+import ../rules/verdict { Tuning }
+import ../sound/scene { Scene }
+import ../sound/songs { Part, Vowel }
+import ../speaker
+import ./furniture { Piano, Refrigerator, Walls }
+import ./singers { Figure }
+
+pub view Hall() {
+  live heard = speaker.heard
+  live is_rehearsing = @heard.rehearsal is not none
+  live is_dark = not game.island.is_lit(:hall)
+  live frequency = (@heard.pitch * F64(mains.nominal)).round().to_int_clamped()
+  live tuning = verdict.tuning(@frequency)
+
+  // Someone who's playing by ear can see that the choir is unhappy, but not which way it has gone.
+  live cents = if game.is_covered { 0 } else { verdict.cents(@frequency).clamp(-100, 100) }
+
+  <figure class="hall" class.unlit={@is_dark}>
+    <svg
+      viewBox="0 0 480 320"
+      preserveAspectRatio="xMidYMax slice"
+      role="img"
+      aria-label="The choir in the hall, between the refrigerator and the piano"
+    >
+      <Walls/>
+      <Blackboard cents={@cents} shows_choir={not game.is_covered and not @is_dark}/>
+      <Refrigerator is_humming={@heard.is_hall_lit}/>
+      <Piano is_playing={@is_rehearsing} is_glaring={@tuning != :in_tune}/>
+      for singer in singers.choir {
+        <Figure
+          singer={singer}
+          vowel={vowel_of(@heard, singer.part)}
+          tuning={@tuning}
+          lift={@cents / 12}
+        />
+      }
+    </svg>
+    <figcaption role="status">
+      if @is_dark {
+        "The refrigerator has stopped, and so has the choir."
+      } else if not @is_rehearsing {
+        if game.island.is_over() {
+          "“Same time next week, everyone.”"
+        } else {
+          "“Take your G from the refrigerator, please.”"
+        }
+      } else if @tuning == :in_tune {
+        "♪ {songs.round_for(game.island.evening).title}"
+      } else {
+        {complaint(@tuning, game.is_covered)}
+      }
+    </figcaption>
+  </figure>
+}
+
+table complaint(tuning: Tuning, is_by_ear: Bool) -> Str {
+  _     | true  => "“Somebody is out of tune, and it isn't the piano.”"
+  :flat | false => "“You're flat, choir! We're sinking!”"
+  _     | false => "“Sharp! Come down from there!”"
+}
+
+fn vowel_of(heard: Scene, part: Part) -> Vowel? {
+  if not heard.is_hall_lit { return none }
+  songs.round_for(try heard.rehearsal).tone_at(part, heard.seconds else 0.0)?.vowel
+}
+
+view Blackboard(cents: Int, shows_choir: Bool) {
+  <g class="blackboard" transform="translate(240 66)">
+    <rect x="-104" y="-38" width="208" height="76" rx="3"/>
+    <path
+      class="staff"
+      d="M -94 -20 h 188 M -94 -10 h 188 M -94 0 h 188 M -94 10 h 188 M -94 20 h 188"
+    />
+    <ellipse cx="14" rx="9" ry="5.5"/>
+    <text x="32" y="5">"piano"</text>
+    if shows_choir {
+      <g class="sung" transform="translate(0 {-cents / 4})">
+        <ellipse cx="-14" rx="9" ry="5.5"/>
+        <text x="-32" y="5" text-anchor="end">"choir"</text>
+      </g>
+    } else {
+      <text class="unknown" x="-10" y="5" text-anchor="end">"choir?"</text>
+    }
+  </g>
+}

@@ -1,0 +1,32 @@
+import test_tabs { css }
+import ../playing { Silence, begin_monday, pass_minutes, text_at }
+import ../speaker { Loudspeaker }
+
+with test_tabs, Loudspeaker = Silence {}
+
+test "the parts come in one at a time, and sink when the kettles go on" {
+  tab = begin_monday()
+  expect text_at(tab, ".hall figcaption") == "♪ Oh, How Lovely Is the Evening"
+  expect tab.count(css(".mouth")) == 2
+  pass_minutes(6)
+  expect tab.count(css(".mouth")) == 5
+  expect text_at(tab, ".hall figcaption") == "“You're flat, choir! We're sinking!”"
+  expect tab.attribute(css(".sung"), "transform") == "translate(0 6)"
+}
+
+test "by ear, the hall doesn't give away which way the pitch has gone" {
+  tab = begin_monday()
+  tab.type("Water gate", "80")
+  pass_minutes(2)
+  expect text_at(tab, ".hall figcaption") == "“Sharp! Come down from there!”"
+  tab.click("Cover the meters")
+  expect text_at(tab, ".hall figcaption") == "“Somebody is out of tune, and it isn't the piano.”"
+  expect tab.count(css(".sung")) == 0
+}
+
+test "the choir stops when Hall Square is cut off" {
+  tab = begin_monday()
+  tab.type("Water gate", "0")
+  pass_minutes(10)
+  expect tab.count(css(".hall.unlit")) == 1 and tab.count(css(".mouth, .humming")) == 0
+}
