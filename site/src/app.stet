@@ -1,5 +1,6 @@
 import ./game
 import ./speaker { Loudspeaker }
+import ./views/chart { Chart }
 import ./views/controls { Controls }
 import ./views/hall { Hall }
 import ./views/island { Island }
@@ -20,6 +21,7 @@ view Page() {
     <Masthead/>
     <div class="stage"><Island/><Hall/></div>
     if game.phase == :playing {
+      <Chart grid={game.island} shows_trace={not game.is_covered}/>
       <div class="desk"><Meters/><Controls/><PostedOrder/></div>
     } else {
       <button class="primary" on.click={begin(is_by_ear: true)}>"Play by ear"</button>

@@ -1,0 +1,33 @@
+.chart { padding: 0.5rem 0.9rem 0.2rem 3.2rem; font-size: 0.75rem; }
+.plot { position: relative; height: var(--plot-height, clamp(4.5rem, 100dvh - 41rem, 10rem)); }
+svg { display: block; width: 100%; height: 100%; }
+svg * { vector-effect: non-scaling-stroke; }
+
+.in-tune { fill: #7fbf8e55; }
+.outage { fill: #a8321f1c; }
+.rule { stroke: #6b5a4430; }
+.piano { stroke: var(--green-ink); }
+.first-cut { stroke: var(--red-ink); stroke-dasharray: 3 4; }
+.trace { fill: none; stroke: #23306b; stroke-width: 2; stroke-linejoin: round; }
+
+.level, .hour, .pen, .withheld, li { position: absolute; white-space: nowrap; }
+.level { right: calc(100% + 0.4rem); translate: 0 -50%; color: var(--pencil); }
+.hour { top: -0.2rem; padding-left: 0.2rem; color: var(--pencil); }
+.pen { top: 0; bottom: -0.6rem; border-left: 2px solid var(--ink); }
+.withheld { left: 50%; top: 18%; translate: -50% 0; margin: 0; color: var(--pencil); font: italic 0.9rem var(--font-heading); }
+
+.diary { position: relative; height: 1.7rem; margin: 0; padding: 0; list-style: none; }
+li { margin: 0; padding-top: 0.1rem; border-top: 0.35rem solid #c79a45; }
+li.current { border-color: var(--red-ink); color: var(--red-ink); }
+
+@media (max-width: 70rem) {
+  .diary { height: 2.6rem; }
+  .notice { display: block; }
+}
+
+@media (max-width: 44rem) {
+  .chart { padding-left: 2.4rem; font-size: 0.65rem; }
+  .plot { height: var(--plot-height, 3.5rem); }
+  .diary { height: 1.4rem; }
+  .notice { display: none; }
+}

@@ -1,0 +1,98 @@
+// The recorder's paper strip. It has the pitch so far, and below that what's expected tonight.
+import ../rules/demand { Happening }
+import ../rules/evenings
+import ../rules/grid { Grid }
+import ../rules/mains { hertz, nominal }
+import ../rules/protection { Street }
+import ../rules/verdict { in_tune_within }
+import ./words
+
+const seconds_per_point = 5
+
+// The drawing's units are seconds across, and thousandths of a hertz down from 50.
+pub view Chart(grid: Grid, shows_trace: Bool) {
+  live reach = if shows_trace { reach_of(grid.trace) } else { least_reach }
+  live first_cut = Street.all[0].cut_below
+
+  <section class="chart paper" aria-label="The pitch trace">
+    <div class="plot">
+      <svg
+        viewBox="0 {-@reach} {evenings.seconds_long} {2 * @reach}"
+        preserveAspectRatio="none"
+        role="img"
+        aria-label="The pitch since seven o'clock"
+      >
+        <rect
+          class="in-tune"
+          y={depth(nominal + in_tune_within)}
+          width="100%"
+          height={2 * depth(nominal - in_tune_within)}
+        />
+        for i, outage in grid.outages key i {
+          <rect
+            class="outage"
+            x={outage.from}
+            y={-@reach}
+            width={(outage.until else grid.second()) - outage.from}
+            height="100%"
+          />
+        }
+        for second in 600..evenings.seconds_long by 600 {
+          <path class="rule" d="M {second} {-@reach} V {@reach}"/>
+        }
+        <path class="piano" d="M 0 0 H {evenings.seconds_long}"/>
+        <path class="first-cut" d="M 0 {depth(@first_cut)} H {evenings.seconds_long}"/>
+        if shows_trace { <polyline class="trace" points={points(grid.trace)}/> }
+      </svg>
+      for level in [2 * nominal - @first_cut, nominal, @first_cut] {
+        <span class="level" style.top="{50 + depth(level) * 50 / @reach}%">
+          {words.hertz(level, places: 0)}
+        </span>
+      }
+      for second in 600..evenings.seconds_long by 600 {
+        <span class="hour" style.left="{across(second)}%">{words.time_of_day(second)}</span>
+      }
+      if not shows_trace { <p class="withheld">"The trace is kept until eight."</p> }
+      if not grid.is_over() {
+        <div class="pen" style.left="{across(grid.second())}%"></div>
+      }
+    </div>
+    <ol class="diary" aria-label="Expected tonight">
+      for i, happening in grid.evening.happenings() key i {
+        if happening.notice is some(notice) {
+          <Entry happening={happening} notice={notice} second={grid.second()}/>
+        }
+      }
+    </ol>
+  </section>
+}
+
+view Entry(happening: Happening, notice: Str, second: Int) {
+  <li
+    class.current={happening.switched_on(second) > 0}
+    style.left="{across(happening.start_second())}%"
+    style.width="{across(happening.end_second() - happening.start_second())}%"
+  >
+    <span class="sr-only">"{words.time_of_day(happening.start_second())} "</span>
+    <span class="notice">"{notice} "</span>
+    <b>{words.kilowatts(happening.peak_watts())}</b>
+  </li>
+}
+
+fn across(seconds: Int) -> F64 { F64(seconds * 100) / F64(evenings.seconds_long) }
+
+fn depth(frequency: Int) -> Int { (nominal - frequency) * 1000 / hertz }
+
+const least_reach = 2600
+
+// Returns how far the paper has to reach on each side of 50 Hz, to hold the whole trace.
+fn reach_of(trace: [Int]) -> Int {
+  farthest = max(depth(trace.min() else nominal), -depth(trace.max() else nominal))
+  max(farthest + farthest / 10, least_reach)
+}
+
+fn points(trace: [Int]) -> Text {
+  var text = ""
+  for second in 0..trace.size by seconds_per_point { text.add("{second},{depth(trace[second])} ") }
+  text
+}

@@ -1,0 +1,32 @@
+import test_tabs { css }
+import ../playing { Silence, begin_monday, pass_minutes, text_at }
+import ../speaker { Loudspeaker }
+
+test "the paper grows to hold a wild trace, on either side" {
+  expect reach_of([]) == 2600 and reach_of([49_000_000, 51_000_000]) == 2600
+  expect reach_of([44_000_000, 51_000_000]) == 6600 and reach_of([60_000_000]) == 11_000
+}
+
+test "the diary lists what's expected, and keeps the surprises to itself"
+    with test_tabs, Loudspeaker = Silence {} {
+  tab = begin_monday()
+  expect text_at(tab, ".diary .notice") == "Supper | A late job | The ferry's in | Tea break"
+  expect text_at(tab, ".diary b") == "8 kW | 12 kW | 14 kW | 48 kW"
+
+  // The tea break is at 7:39, which is 65% of the way along.
+  expect tab.attribute(css(".diary li:last-child"), "style") is some(style)
+    and style.contains("left: 65%")
+  pass_minutes(6)
+  expect text_at(tab, ".diary .current .notice") == "Supper"
+  expect tab.attribute(css(".pen"), "style") is some(pen) and pen.contains("left: 10%")
+}
+
+test "the trace is level until the kettles, and is hidden with the meters"
+    with test_tabs, Loudspeaker = Silence {} {
+  tab = begin_monday()
+  pass_minutes(6)
+  drawn = tab.attribute(css(".trace"), "points") else ""
+  expect drawn.starts_with("0,0 5,0 ") and drawn.contains(" 240,0 ") and drawn.contains(" 300,382 ")
+  tab.click("Cover the meters")
+  expect tab.count(css(".trace")) == 0
+}
