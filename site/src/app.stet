@@ -7,6 +7,7 @@ import ./views/island { Island }
 import ./views/masthead { Masthead }
 import ./views/meters { Meters }
 import ./views/posted_order { PostedOrder }
+import ./views/report { Report }
 import ./web_audio { WebAudio }
 
 with Loudspeaker = WebAudio {}
@@ -23,6 +24,8 @@ view Page() {
     if game.phase == :playing {
       <Chart grid={game.island} shows_trace={not game.is_covered}/>
       <div class="desk"><Meters/><Controls/><PostedOrder/></div>
+    } else if game.phase == :report {
+      <Report grid={game.island}/>
     } else {
       <button class="primary" on.click={begin(is_by_ear: true)}>"Play by ear"</button>
       <button on.click={begin(is_by_ear: false)}>"Play with the meters"</button>

@@ -19,6 +19,7 @@ pub var has_looked = false
 
 pub fn choose(evening: Evening) {
   @island = Grid(evening)
+  @is_covered = false
   @phase = :welcome
 }
 

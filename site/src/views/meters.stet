@@ -54,11 +54,11 @@ view Dial(frequency: Int) {
     }
     <path
       class="needle"
-      d="M -2.5 -98 L 0 -133 L 2.5 -98 Z"
+      d="M -3 -105 L 0 -133 L 3 -105 Z"
       transform="rotate({angle(frequency).to_fixed(1)})"
     />
-    <text class="figure" y="-79">{words.hertz(frequency)}</text>
-    <text class="cents" y="-64">{words.pitch(frequency)}</text>
+    <text class="figure" y="-77">{words.hertz(frequency)}</text>
+    <text class="cents" y="-63">{words.pitch(frequency)}</text>
   </svg>
 }
 

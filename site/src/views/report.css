@@ -1,0 +1,15 @@
+.report { display: grid; grid-template-columns: minmax(0, 1fr); gap: var(--gutter); --plot-height: 8.5rem; }
+.report > header { display: flex; flex-wrap: wrap; align-items: center; gap: 0.4rem 0.8rem; }
+h2 { margin: 0; font-size: 1.6rem; outline: none; }
+.onward { display: flex; gap: var(--gutter); margin-left: auto; }
+
+.findings { display: grid; grid-template-columns: repeat(auto-fit, minmax(14rem, 1fr)); gap: var(--gutter); }
+h3 { margin: 0; font-size: 1.25rem; }
+p, ul, li { margin: 0; color: var(--faint); }
+ul { max-height: 4.6rem; padding: 0; overflow-y: auto; list-style: none; }
+.clock { display: flex; align-items: center; gap: 0.8rem; }
+.clock svg { flex: none; width: 4.3rem; }
+
+footer { margin-top: auto; font-size: 0.85rem; color: var(--faint); }
+.met { border-color: var(--brass); }
+.met footer { color: var(--lamp); font-weight: 700; }

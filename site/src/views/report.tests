@@ -1,0 +1,55 @@
+import test_tabs { css }
+import ../playing { Silence, begin_monday, open_the_page, pass_minutes, text_at }
+import ../speaker { Loudspeaker }
+
+with test_tabs, Loudspeaker = Silence {}
+
+// The figures in these tests were worked out apart from the page, by a separate model of Monday.
+
+test "an evening with nobody at the controls" {
+  set_time_limit(120s)
+  tab = begin_monday()
+  pass_minutes(60)
+  expect text_at(tab, "time, .report h2") == "8:00 | The pianist would like a word."
+  expect text_at(tab, ".finding h3")
+    == "The town clock is 67.56 s slow | In tune for 25% of the hour | 7 power cuts"
+  expect tab.has_text(
+    css(".clock"),
+    "You generated 176,622 cycles, and an hour should have 180,000.",
+  )
+  expect tab.is_visible("Lowest: 46.49 Hz, 126 cents flat")
+  expect tab.is_visible("Highest: 52.72 Hz, 92 cents sharp")
+  expect tab.texts(css(".finding li")) == [
+    "Quarry Road, 7:16 to 7:25",
+    "Quarry Road, 7:30 to 7:36",
+    "Quarry Road, 7:40 to 7:49",
+    "Boatyard Lane, 7:41 to 7:48",
+    "Shore Street, 7:41 to 7:47",
+    "Manse Brae, 7:42 to 7:46",
+    "Quarry Road, 7:54 to 8:00",
+  ]
+  expect tab.count(css(".outage")) == 7 and tab.count(css(".outage[x='979'][width='566']")) == 1
+  expect (tab.attribute(css(".trace"), "points") else "").ends_with(" 3595,104 ")
+
+  // The clock stands at 52.44 seconds past the minute.
+  expect tab.attribute(css(".second-hand"), "transform") == "rotate(314.6)"
+  expect tab.count(css(".met")) == 0 and not tab.is_visible("All by ear")
+
+  tab.click("Play Monday again")
+  tab.click("Play with the meters")
+  expect text_at(tab, "time, .figure, .gate .reading") == "7:00 | 50.00 Hz | 90%"
+}
+
+test "an evening by ear, with a little too much water" {
+  set_time_limit(120s)
+  tab = open_the_page()
+  tab.click("Play by ear")
+  playing.keep_monday_for_two_stars(tab)
+  expect text_at(tab, ".report h2") == "A decent night's work." and tab.is_visible("All by ear")
+  expect text_at(tab, ".met h3") == "In tune for 88% of the hour | Every street stayed lit"
+  expect text_at(tab, ".finding:not(.met) h3") == "The town clock is 9.94 s fast"
+
+  tab.click("On to Wednesday")
+  tab.click("Play by ear")
+  expect text_at(tab, ".when") == "Wednesday, 7:00"
+}
