@@ -9,9 +9,32 @@ pub port Loudspeaker {
   play(scene: Scene, is_muted: Bool)
 }
 
+// These can be heard before playing, to learn what a mistake sounds like.
+pub table Sample | label: Str         | pitch: F64 {
+  flat           | "Too little power" | 0.97
+  in_tune        | "Just right"       | 1.0
+  sharp          | "Too much"         | 1.03
+}
+
+pub var sample: Sample? = none
 pub var is_muted = false
 
-pub live heard = if game.phase == :welcome { Scene {} } else { Scene.of(game.island) }
+pub live heard = match game.phase {
+  :welcome if @sample is some(chosen) => Scene {
+    rehearsal: game.island.evening,
+    pitch: chosen.pitch,
+    is_hall_lit: true,
+  }
+  :welcome => Scene {}
+  :playing | :report => Scene.of(game.island)
+}
+
+pub fn start_or_stop(chosen: Sample) {
+  Loudspeaker.switch_on()
+  @sample = if @sample == chosen { none } else { chosen }
+}
+
+pub fn stop_sample() { @sample = none }
 
 pub fn mute_or_unmute() { @is_muted = not @is_muted }
 

@@ -7,6 +7,9 @@ pub const hum_hertz = 100.0
 // Each round is sung at a pace that brings every part to the end of a line at eight o'clock.
 pub const seconds_long = 180.0
 
+// By this time, every part of every round has come in.
+pub const all_singing_seconds = 72.0
+
 pub type Vowel = a | e | i | o | u
 
 // The pitch is in semitones above the hum, and the times are in eighth notes.

@@ -48,7 +48,7 @@ pub fn Synth.follow(edit self, scene: Scene) {
     for overtone in bell_overtones { @ironwork.strike(400.0 * overtone, 0.05, 1.2 / overtone) }
   }
 
-  if scene.rehearsal != @scene.rehearsal { @seconds = scene.seconds else 0.0 }
+  if scene.rehearsal != @scene.rehearsal { @seconds = scene.seconds else songs.all_singing_seconds }
   if scene.seconds is some(due) and (due - @seconds).abs() > most_drift { @seconds = due }
   @scene = scene
 }

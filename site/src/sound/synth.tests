@@ -1,7 +1,7 @@
 import ../rules/evenings { Evening }
 import ./listening { loudest_between, peak, rate, strength }
 
-const rehearsing = Scene { rehearsal: :monday, is_hall_lit: true }
+const rehearsing = Scene { rehearsal: :monday, seconds: 0.0, is_hall_lit: true }
 
 // Returns the next second of what the left ear hears.
 fn Synth.hear(edit self, scene: Scene) -> List<F64> {

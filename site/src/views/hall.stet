@@ -64,7 +64,8 @@ table complaint(tuning: Tuning, is_by_ear: Bool) -> Str {
 
 fn vowel_of(heard: Scene, part: Part) -> Vowel? {
   if not heard.is_hall_lit { return none }
-  songs.round_for(try heard.rehearsal).tone_at(part, heard.seconds else 0.0)?.vowel
+  songs.round_for(try heard.rehearsal)
+    .tone_at(part, heard.seconds else songs.all_singing_seconds)?.vowel
 }
 
 view Blackboard(cents: Int, shows_choir: Bool) {

@@ -1,0 +1,61 @@
+// The first screen: what the game is, what a mistake sounds like, and which evening to play.
+import icons { Icon }
+import ../game
+import ../rules/evenings { Evening }
+import ../speaker { Loudspeaker, Sample }
+
+fn begin(is_by_ear: Bool) {
+  Loudspeaker.switch_on()
+  speaker.stop_sample()
+  game.begin(is_by_ear)
+}
+
+pub view Welcome() {
+  <div class="welcome">
+    <section class="panel paper">
+      <h2>"You're keeping the island's power tonight."</h2>
+      <p>
+        "When kettles and saws outrun the supply, the generators slow down, and every motor's hum sinks with them. "
+        "The choir takes its pitch from the refrigerator in the hall. The piano does not."
+      </p>
+      <p>
+        "Work the water gate, the diesel and the hot water heaters to "
+        <b>"keep the choir in tune, the streets lit and the town clock right."</b>
+      </p>
+      <div class="samples" role="group" aria-label="Have a listen">
+        <span><Icon name={icons.headphones}/>"Have a listen"</span>
+        for sample in Sample.all {
+          <button aria-pressed={speaker.sample == sample} on.click={speaker.start_or_stop(sample)}>
+            {sample.label}
+          </button>
+        }
+      </div>
+    </section>
+    <section class="panel" aria-label="Choose an evening">
+      <div class="evenings">
+        for evening in Evening.all { <EveningCard evening={evening}/> }
+      </div>
+      <p class="advice">{evenings.advice(game.island.evening)}</p>
+      <div class="begin">
+        <button class="primary" on.click={begin(is_by_ear: true)}>
+          <Icon name={icons.ear}/>"Play by ear"
+        </button>
+        <button on.click={begin(is_by_ear: false)}>
+          <Icon name={icons.gauge}/>"Play with the meters"
+        </button>
+        <small>"The hour takes three minutes."</small>
+      </div>
+    </section>
+  </div>
+}
+
+view EveningCard(evening: Evening) {
+  <button
+    class="plain evening"
+    aria-pressed={game.island.evening == evening}
+    on.click={game.choose(evening)}
+  >
+    <b>{evening.day}</b>
+    <span>{evening.title}</span>
+  </button>
+}
