@@ -39,6 +39,7 @@ main {
 button:not(.primary, .ghost, .plain) { background: #2a3e53; border-color: #48617a; color: var(--cream); }
 button:not(.primary, .ghost, .plain):hover:enabled { border-color: var(--cream); }
 button.primary { background: var(--brass); color: var(--ink); font-weight: 700; }
+dialog { background: var(--enamel); }
 
 .stage { display: grid; grid-template-columns: 760fr 480fr; gap: var(--gutter); }
 .stage figure { position: relative; margin: 0; border-radius: var(--radius); overflow: hidden; }
@@ -72,6 +73,7 @@ button.primary { background: var(--brass); color: var(--ink); font-weight: 700; 
 }
 
 @media (max-width: 70rem) {
+  .desk kbd { display: none; }
   .desk { grid-template-columns: repeat(2, minmax(0, 1fr)); }
   .desk .controls { grid-area: 1 / 1 / auto / -1; }
 }

@@ -1,4 +1,5 @@
 import ./game
+import ./keys
 import ./speaker { Loudspeaker }
 import ./views/chart { Chart }
 import ./views/controls { Controls }
@@ -6,6 +7,7 @@ import ./views/hall { Hall }
 import ./views/island { Island }
 import ./views/masthead { Masthead }
 import ./views/meters { Meters }
+import ./views/paused { Paused }
 import ./views/posted_order { PostedOrder }
 import ./views/report { Report }
 import ./views/welcome { Welcome }
@@ -14,16 +16,17 @@ import ./web_audio { WebAudio }
 with Loudspeaker = WebAudio {}
 
 view Page() {
-  <main class="dark {game.phase.name}-screen">
+  <main class="dark {game.phase.name}-screen" on.keydown={keys.press(event)}>
     <Masthead/>
     <div class="stage"><Island/><Hall/></div>
     match game.phase {
       :welcome => <Welcome/>
-      :playing => {
+      :playing | :paused => {
         <Chart grid={game.island} shows_trace={not game.is_covered}/>
         <div class="desk"><Meters/><Controls/><PostedOrder/></div>
       }
       :report => <Report grid={game.island}/>
     }
+    if game.phase == :paused { <Paused/> }
   </main>
 }

@@ -8,7 +8,7 @@ pub const ms_per_island_second = 50.0
 // A longer gap between frames than this is a stall, and the player isn't charged for it.
 const longest_frame_ms = 250.0
 
-pub type Phase = welcome | playing | report
+pub type Phase = welcome | playing | paused | report
 
 pub var phase = Phase.welcome
 pub var island = Grid(:monday)
@@ -28,6 +28,22 @@ pub fn begin(is_by_ear: Bool) {
   @is_covered = is_by_ear
   @has_looked = not is_by_ear
   @phase = :playing
+}
+
+pub fn pause() {
+  if @phase == :playing { @phase = :paused }
+}
+
+pub fn resume() {
+  if @phase == :paused { @phase = :playing }
+}
+
+// A hidden tab gets no frames, so the choir would sing on while the island stood still.
+task pause_when_hidden {
+  loop {
+    await Window.wait_for(["visibilitychange"])
+    if not Window.is_visible() { pause() }
+  }
 }
 
 pub fn move_towel() {

@@ -25,7 +25,7 @@ pub live heard = match game.phase {
     pitch: chosen.pitch,
     is_hall_lit: true,
   }
-  :welcome => Scene {}
+  :welcome | :paused => Scene {}
   :playing | :report => Scene.of(game.island)
 }
 

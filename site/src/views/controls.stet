@@ -1,5 +1,6 @@
 // The three things that the keeper can work.
 import icons { Icon }
+import widgets/shortcuts { KeyCaps }
 import ../game
 import ../rules/demand
 import ../rules/diesel { Diesel }
@@ -16,6 +17,7 @@ view WaterGate() {
   <section class="panel gate" aria-label="Water">
     <header>
       <h2><Icon name={icons.droplets}/>"Water gate"</h2>
+      <KeyCaps keys="left"/><KeyCaps keys="right"/>
       <strong>{words.kilowatts(@hydro.watts())}</strong>
     </header>
     <div class="winch">
@@ -58,6 +60,7 @@ view DieselPanel() {
   <section class="panel diesel" aria-label="Diesel">
     <header>
       <h2><Icon name={icons.fuel}/>"Diesel"</h2>
+      <KeyCaps keys="d"/>
       <strong>{words.kilowatts(@engine.watts)}</strong>
     </header>
     <button
@@ -98,6 +101,7 @@ view HeaterPanel() {
   <section class="panel heaters" aria-label="Heaters">
     <header>
       <h2><Icon name={icons.bath}/>"Heaters"</h2>
+      <KeyCaps keys="h"/>
       <strong>
         {words.kilowatts(if @has_power { @tanks.watts() } else { 0 })}
       </strong>

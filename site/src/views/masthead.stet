@@ -13,6 +13,11 @@ pub view Masthead() {
       </p>
     }
     <div class="tools">
+      if game.phase is :playing | :paused {
+        <button class="ghost icon" aria-label="Pause" on.click={game.pause()}>
+          <Icon name={icons.pause}/>
+        </button>
+      }
       <button
         class="ghost icon"
         aria-label={if speaker.is_muted { "Unmute" } else { "Mute" }}

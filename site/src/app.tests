@@ -1,0 +1,66 @@
+import test_tabs { css }
+import ./playing { Silence, begin_monday, open_the_page, pass_minutes, text_at }
+import ./sound/scene { Scene }
+
+with test_tabs, Loudspeaker = Silence {}
+
+test "each key does what the sheet says" {
+  tab = begin_monday()
+  for key in ["right", "right", "left", "d", "h", "t", "m"] { tab.press(key) }
+  expect tab.value("Water gate") == "58"
+  for label in ["Stop the diesel", "Let them heat", "Lift the tea towel", "Unmute"] {
+    expect tab.is_visible(label)
+  }
+
+  tab.press("p")
+  expect tab.is_focused("Carry on")
+}
+
+test "a held key keeps winding the gate, but throws a switch only once" {
+  tab = begin_monday()
+  tab.focus("Cover the meters")
+  for key in ["right", "d"] {
+    tab.key_down(key)
+    tab.key_repeat(key)
+    tab.key_up(key)
+  }
+
+  expect tab.value("Water gate") == "60" and tab.is_visible("Stop the diesel")
+}
+
+test "a pause stops the time, the sound and the keys" {
+  tab = begin_monday()
+  pass_minutes(2)
+  tab.click("Pause")
+  tab.press("d")
+  pass_minutes(10)
+  expect Loudspeaker.play.calls.last()?.args.scene == Scene {}
+  tab.press("escape")
+  pass_minutes(1)
+  expect text_at(tab, "time") == "7:03" and tab.is_visible("Start the diesel")
+}
+
+test "leaving the tab pauses the evening" {
+  tab = begin_monday()
+  tab.hide()
+  pass_minutes(10)
+  tab.show()
+  tab.click("Carry on")
+  expect text_at(tab, "time") == "7:00"
+}
+
+test "giving up leaves nothing behind" {
+  tab = open_the_page()
+  tab.click("Too much")
+  tab.click("Play by ear")
+  tab.press("d")
+  tab.type("Water gate", "0")
+  pass_minutes(3)
+  tab.click("Pause")
+  tab.click("Give up this evening")
+  expect Loudspeaker.play.calls.last()?.args.scene == Scene {}
+  expect tab.count(css(".island .lit")) == 5
+  tab.click("Play with the meters")
+  expect tab.value("Water gate") == "56" and tab.is_visible("Start the diesel")
+  expect text_at(tab, "time, .figure") == "7:00 | 50.00 Hz"
+}
