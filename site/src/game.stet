@@ -1,6 +1,9 @@
 // The page's state: which screen is up, and the evening that's being played.
+import storage
 import ./rules/evenings { Evening }
 import ./rules/grid { Grid, Order }
+import ./rules/logbook { Logbook, Result }
+import ./rules/verdict { Verdict }
 
 // An hour on the island takes three minutes.
 pub const ms_per_island_second = 50.0
@@ -16,6 +19,8 @@ pub var island = Grid(:monday)
 // A tea towel over the meters leaves only the sound to go by.
 pub var is_covered = false
 pub var has_looked = false
+
+pub live saved = storage.slot("logbook", Logbook {})
 
 pub fn choose(evening: Evening) {
   @island = Grid(evening)
@@ -75,5 +80,18 @@ task run_the_evening {
     }
   }
 
+  finish()
+}
+
+fn finish() {
+  outcome = Verdict.of(@island)
+  evening = @island.evening
+  latest = Result {
+    stars: outcome.stars(),
+    is_by_ear: not @has_looked,
+    in_tune_percent: outcome.in_tune_percent,
+  }
+
   @phase = :report
+  @saved.change(it => it.enter(evening, latest))
 }

@@ -52,4 +52,28 @@ test "an evening by ear, with a little too much water" {
   tab.click("On to Wednesday")
   tab.click("Play by ear")
   expect text_at(tab, ".when") == "Wednesday, 7:00"
+
+  // It's paused first, since a page that's being reloaded can't reach the fake loudspeaker.
+  tab.click("Pause")
+  tab.reload()
+  expect text_at(tab, ".best") == "★★☆ 88% in tune, by ear"
+}
+
+test "one peek under the towel means that it wasn't by ear" {
+  set_time_limit(120s)
+  tab = open_the_page()
+  tab.click("Play by ear")
+  tab.click("Lift the tea towel")
+  tab.click("Cover the meters")
+  playing.keep_monday_for_two_stars(tab)
+  tab.click("Play Monday again")
+  expect text_at(tab, ".best") == "★★☆ 88% in tune"
+}
+
+test "the report comes even if the result can't be saved" {
+  set_time_limit(120s)
+  tab = begin_monday()
+  tab.set_storage_full(true)
+  pass_minutes(60)
+  expect tab.is_visible("The pianist would like a word.")
 }

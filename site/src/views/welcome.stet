@@ -57,5 +57,14 @@ view EveningCard(evening: Evening) {
   >
     <b>{evening.day}</b>
     <span>{evening.title}</span>
+    if game.saved.value.best_for(evening) is some(best) {
+      <small class="best">
+        <i role="img" aria-label={best.stars.with_noun("star", "stars")}>
+          {"★".repeat(best.stars) + "☆".repeat(3 - best.stars)}
+        </i>
+        " {best.in_tune_percent}% in tune"
+        if best.is_by_ear { ", by ear" }
+      </small>
+    }
   </button>
 }
