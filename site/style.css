@@ -30,7 +30,7 @@ main {
   display: flex;
   flex-direction: column;
   gap: var(--gutter);
-  max-width: 88rem;
+  max-width: clamp(73rem, (100dvh - 23rem) * 3.9, 96rem);
   margin: 0 auto;
   padding: var(--gutter) 1rem;
   outline: none;
@@ -39,14 +39,21 @@ main {
 button:not(.primary, .ghost, .plain) { background: #2a3e53; border-color: #48617a; color: var(--cream); }
 button:not(.primary, .ghost, .plain):hover:enabled { border-color: var(--cream); }
 button.primary { background: var(--brass); color: var(--ink); font-weight: 700; }
+kbd.shortcut kbd { min-width: 1.5em; padding: 0.1em 0.3em; border: 1px solid var(--edge); border-radius: 0.25rem; background: var(--well); color: var(--cream); font-size: 0.8rem; text-align: center; }
 dialog { background: var(--enamel); }
 
 .stage { display: grid; grid-template-columns: 760fr 480fr; gap: var(--gutter); }
+
+/* In a short window the pictures give way, so that the controls stay in sight. */
+@media (min-width: 70.01rem) {
+  .stage { width: clamp(50rem, (100dvh - 23.5rem) * 3.9, 100%); margin-inline: auto; }
+}
+
 .stage figure { position: relative; margin: 0; border-radius: var(--radius); overflow: hidden; }
 .stage figure > svg { display: block; width: 100%; }
 .stage figcaption { margin: 0; }
 
-.desk { display: grid; grid-template-columns: 16rem 1fr 13.5rem; gap: var(--gutter); }
+.desk { display: grid; grid-template-columns: 14rem 1fr 13rem; gap: var(--gutter); }
 
 .panel {
   display: flex;
@@ -72,8 +79,11 @@ dialog { background: var(--enamel); }
     #eee3cf;
 }
 
-@media (max-width: 70rem) {
+@media (max-width: 75rem) {
   .desk kbd { display: none; }
+}
+
+@media (max-width: 70rem) {
   .desk { grid-template-columns: repeat(2, minmax(0, 1fr)); }
   .desk .controls { grid-area: 1 / 1 / auto / -1; }
 }
@@ -81,6 +91,7 @@ dialog { background: var(--enamel); }
 @media (max-width: 44rem) {
   :root { --gutter: 0.4rem; }
   .stage { grid-template-columns: 1fr; }
+  main:not(.welcome-screen) .hall > svg { height: 10rem; }
   main { padding-inline: var(--gutter); }
   .panel { gap: 0.25rem; padding: 0.4rem 0.6rem; }
 }

@@ -16,7 +16,7 @@ import ./web_audio { WebAudio }
 with Loudspeaker = WebAudio {}
 
 view Page() {
-  <main class="dark {game.phase.name}-screen" on.keydown={keys.press(event)}>
+  <main id="top" class="dark {game.phase.name}-screen" on.keydown={keys.press(event)}>
     <Masthead/>
     <div class="stage"><Island/><Hall/></div>
     match game.phase {

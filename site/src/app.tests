@@ -64,3 +64,15 @@ test "giving up leaves nothing behind" {
   expect tab.value("Water gate") == "56" and tab.is_visible("Start the diesel")
   expect text_at(tab, "time, .figure") == "7:00 | 50.00 Hz"
 }
+
+test "the island and the controls are in sight together, on a phone or a small laptop" {
+  set_time_limit(120s)
+  (width, height) = each((390, 750), (820, 900), (1366, 650))
+  tab = open_the_page()
+  tab.resize(width, height)
+  expect not tab.overflows_horizontally(css("html"))
+  tab.click("Play by ear")
+  controls = tab.bounding_box(css(".controls"))
+  expect tab.bounding_box(css(".island")).y >= 0.0 and controls.y + controls.height <= F64(height)
+  expect not tab.overflows_horizontally(css("html"))
+}

@@ -92,6 +92,7 @@ fn finish() {
     in_tune_percent: outcome.in_tune_percent,
   }
 
+  @is_covered = false
   @phase = :report
   @saved.change(it => it.enter(evening, latest))
 }

@@ -16,7 +16,7 @@ pub view ClockFace(shown_ms: Int, true_ms: Int? = none) {
     />
     <path class="minute-hand" d="M 0 6 V -35" stroke-width="4" transform={turn(shown_ms, 1h)}/>
     if true_ms is some(ms) {
-      <path d="M 0 -53 l -4 -7 h 8 Z" fill="#2f6b45" stroke="none" transform={turn(ms, 1m)}/>
+      <path d="M 0 -53 l -4 -7 h 8 Z" fill="#7fbf8e" stroke="none" transform={turn(ms, 1m)}/>
       <path
         class="second-hand"
         d="M 0 10 V -46"

@@ -1,5 +1,9 @@
 svg { fill: #c9d3de; font: italic 12px var(--font-heading); text-anchor: middle; }
 
+@media (max-width: 70rem) {
+  svg { font-size: 16px; }
+}
+
 figcaption {
   position: absolute;
   top: 0.5rem;

@@ -6,7 +6,7 @@ h2 { margin: 0; font-size: 1.6rem; outline: none; }
 .findings { display: grid; grid-template-columns: repeat(auto-fit, minmax(14rem, 1fr)); gap: var(--gutter); }
 h3 { margin: 0; font-size: 1.25rem; }
 p, ul, li { margin: 0; color: var(--faint); }
-ul { max-height: 4.6rem; padding: 0; overflow-y: auto; list-style: none; }
+ul { columns: 10.5rem; padding: 0; font-size: 0.8rem; list-style: none; }
 .clock { display: flex; align-items: center; gap: 0.8rem; }
 .clock svg { flex: none; width: 4.3rem; }
 

@@ -81,7 +81,7 @@ view LightsFinding(outages: [Outage], is_met: Bool) {
     if outages.is_empty() {
       <p>"The relays had nothing to do."</p>
     } else {
-      <ul tabindex="0" aria-label="Power cuts">
+      <ul>
         for i, outage in outages key i {
           until = outage.until else evenings.seconds_long
           <li>

@@ -22,6 +22,7 @@ p { margin: 0; font-size: 1rem; line-height: 1.5; }
   .welcome .panel { padding: 0.8rem; }
   .welcome h2 { font-size: 1.25rem; }
   p { font-size: 0.9rem; }
+  .begin button { flex: auto; padding-inline: 0.6rem; font-size: 0.9rem; }
   .samples span { width: 100%; }
   .samples button, .evening { padding-inline: 0.5rem; font-size: 0.8rem; }
   .evening b { font-size: 1rem; }

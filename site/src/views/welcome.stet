@@ -8,6 +8,7 @@ fn begin(is_by_ear: Bool) {
   Loudspeaker.switch_on()
   speaker.stop_sample()
   game.begin(is_by_ear)
+  Window.scroll_to("top")
 }
 
 pub view Welcome() {
