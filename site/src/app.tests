@@ -14,6 +14,8 @@ test "each key does what the sheet says" {
 
   tab.press("p")
   expect tab.is_focused("Carry on")
+  tab.press("p")
+  expect not tab.is_visible("Carry on")
 }
 
 test "a held key keeps winding the gate, but throws a switch only once" {
@@ -46,7 +48,7 @@ test "leaving the tab pauses the evening" {
   pass_minutes(10)
   tab.show()
   tab.click("Carry on")
-  expect text_at(tab, "time") == "7:00"
+  expect text_at(tab, "time") == "7:00" and Loudspeaker.switch_on.calls.size == 2
 }
 
 test "giving up leaves nothing behind" {

@@ -12,7 +12,7 @@ pub const commands: List<Command<Move>> = [
   Command { id: :heaters, label: "Postpone the heaters, or let them heat", keys: "h" },
   Command { id: :towel, label: "Cover or uncover the meters", keys: "t" },
   Command { id: :mute, label: "Mute or unmute", keys: "m" },
-  Command { id: :pause, label: "Pause", keys: "p" },
+  Command { id: :pause, label: "Pause, or carry on", keys: "p" },
 ]
 
 var listener = shortcuts.Listener()
