@@ -72,7 +72,12 @@ pub fn Grid.running(self, appliance: Appliance, street: Street) -> Int {
 }
 
 // This is negative if the town clock is slow.
-pub fn Grid.clock_error_ms(self) -> Int { @clock.shown_ms() - @second() * 1000 }
+pub fn Grid.clock_error_ms(self) -> Int {
+  // The error is a fiftieth of a second for each whole cycle too many or too few.
+  claim result == (@trace.sum().floor_div(1_000_000) - 50 * @trace.size) * 20
+
+  @clock.shown_ms() - @second() * 1000
+}
 
 pub fn Grid.obey(edit self, order: Order) {
   // The player reaches the pitch, the streets and the clock only by way of supply and demand.
