@@ -11,3 +11,12 @@ test "a scene has the grid's pitch, and only the appliances that have power" {
   cut = Scene.of(grid)
   expect (cut.saws, cut.kettles, cut.dark_streets, cut.is_hall_lit) == (0, 4, 2, true)
 }
+
+test "the diesel starts slowly, and then turns with the mains" {
+  var engine = Diesel(30)
+  expect speed_of(engine, 0.96) == 0.0
+  engine.start_or_stop()
+  expect speed_of(engine, 0.96) == 0.25
+  for _ in 0..240 { engine.run_for_a_second() }
+  expect speed_of(engine, 0.96) == 0.96
+}

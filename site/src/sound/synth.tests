@@ -60,3 +60,14 @@ test "the busiest moment leaves some headroom" {
 
   expect peak(first_second(busy)) < 0.7
 }
+
+fn peak_as_dark_streets_go(from: Int, to: Int) -> F64 {
+  var synth = Synth(F64(rate))
+  synth.follow(Scene { ..rehearsing, dark_streets: from })
+  peak(synth.hear(Scene { ..rehearsing, dark_streets: to }))
+}
+
+test "a breaker bangs when a street goes off, and not when one comes back" {
+  usual = peak_as_dark_streets_go(0, 0)
+  expect peak_as_dark_streets_go(1, 2) > usual + 0.1 and peak_as_dark_streets_go(2, 1) == usual
+}

@@ -27,6 +27,8 @@ test "the trace is level until the kettles, and is hidden with the meters"
   pass_minutes(6)
   drawn = tab.attribute(css(".trace"), "points") else ""
   expect drawn.starts_with("0,0 5,0 ") and drawn.contains(" 240,0 ") and drawn.contains(" 300,382 ")
+  expect tab.count(css(".in-tune[y='-500'][height='1000']")) == 1
+  expect tab.attribute(css(".first-cut"), "d") == "M 0 2000 H 3600"
   tab.click("Cover the meters")
   expect tab.count(css(".trace")) == 0
 }

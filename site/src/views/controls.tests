@@ -1,4 +1,4 @@
-import test_tabs
+import test_tabs { css }
 import ../playing { Silence, begin_monday, pass_minutes, text_at }
 import ../speaker { Loudspeaker }
 
@@ -55,4 +55,15 @@ test "postponed heaters catch up, and won't wait once the water is cold" {
   pass_minutes(6)
   expect text_at(tab, panel) == "27 kW | Too cold to wait | 0 min"
   expect tab.is_disabled("Postpone them")
+}
+
+test "each bar is as long as what's left" {
+  set_time_limit(120s)
+  tab = begin_monday()
+  tab.click("Start the diesel")
+  tab.click("Postpone them")
+  pass_minutes(2)
+  for (panel, percent) in [("gate", 89), ("diesel", 93), ("heaters", 75)] {
+    expect tab.attribute(css(".{panel} .level div"), "style") == "width: {percent}%;"
+  }
 }

@@ -33,3 +33,12 @@ test "the diesel smokes black until it's warm" {
   pass_minutes(5)
   expect tab.count(css(".smoke")) == 1 and tab.count(css(".sooty")) == 0
 }
+
+test "a saw shows until its street is cut off" {
+  tab = begin_monday()
+  pass_minutes(15)
+  expect text_at(tab, ".bubble") == "1" and tab.count(css("[data-street=boatyard] .saw")) == 1
+  tab.type("Water gate", "0")
+  pass_minutes(2)
+  expect tab.count(css(".saw")) == 0
+}
