@@ -44,7 +44,7 @@ pub view Chart(grid: Grid, shows_trace: Bool) {
         <path class="first-cut" d="M 0 {depth(@first_cut)} H {evenings.seconds_long}"/>
         if shows_trace { <polyline class="trace" points={points(grid.trace)}/> }
       </svg>
-      for level in [2 * nominal - @first_cut, nominal, @first_cut] {
+      for level in labeled_levels(@reach) {
         <span class="level" style.top="{50 + depth(level) * 50 / @reach}%">
           {words.hertz(level, places: 0)}
         </span>
@@ -89,6 +89,12 @@ const least_reach = 2600
 fn reach_of(trace: [Int]) -> Int {
   farthest = max(depth(trace.min() else nominal), -depth(trace.max() else nominal))
   max(farthest + farthest / 10, least_reach)
+}
+
+// The labels move out as the paper grows, so that they never run into each other.
+fn labeled_levels(reach: Int) -> [Int; 3] {
+  apart = reach / 2400 * 2 * hertz
+  [nominal + apart, nominal, nominal - apart]
 }
 
 fn points(trace: [Int]) -> Text {

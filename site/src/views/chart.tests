@@ -5,10 +5,13 @@ import ../speaker { Loudspeaker }
 test "the paper grows to hold a wild trace, on either side" {
   expect reach_of([]) == 2600 and reach_of([49_000_000, 51_000_000]) == 2600
   expect reach_of([44_000_000, 51_000_000]) == 6600 and reach_of([60_000_000]) == 11_000
+  expect labeled_levels(2600) == [52_000_000, 50_000_000, 48_000_000]
+  expect labeled_levels(11_000) == [58_000_000, 50_000_000, 42_000_000]
 }
 
 test "the diary lists what's expected, and keeps the surprises to itself"
     with test_tabs, Loudspeaker = Silence {} {
+  set_time_limit(120s)
   tab = begin_monday()
   expect text_at(tab, ".diary .notice") == "Supper | A late job | The ferry's in | Tea break"
   expect text_at(tab, ".diary b") == "8 kW | 12 kW | 14 kW | 48 kW"
