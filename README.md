@@ -31,10 +31,11 @@ These are proved, for every second of every evening, whatever the player does. T
 - **Protection cuts off streets in the posted order.** A street is cut off just when the frequency drops under its posted figure, and is never dark while one before it is lit. None is cut off while supply meets demand, or put back under 49.5 Hz.
 - **The town clock advances by exactly the cycles generated,** to the millionth of a cycle. Its error is a fiftieth of a second for each whole cycle too many or too few.
 
-It's also proved that the turbine uses only the water that the pond and the stream have, that the diesel is never on without fuel, that heaters are never postponed once the water is cold, and that entering a result in the logbook never costs a star. The proofs are about calls that return, and don't rule out a panic.
+It's also proved, of each part by itself, that the turbine uses only the water that the pond and the stream have, that the diesel is never on without fuel, that heaters are never postponed once the water is cold, and that entering a result in the logbook never costs a star. The proofs are about calls that return, and don't rule out a panic.
 
 The rest is only tested:
 
+- That the grid runs each of those parts once a second.
 - Adding up the supply and the demand, restoring a street after a steady minute, making up postponed heat, and the log of cuts.
 - That the pitch you hear follows the frequency. The tests measure the synthesizer's samples, and find that the hum, the saws and the choir sink while the piano holds.
 - The stars, and that all three can be won on each evening.

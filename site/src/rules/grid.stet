@@ -109,6 +109,11 @@ pub fn Grid.run_for_a_second(edit self) {
     if surplus >= 0 and (old self).is_lit(street) { @is_lit(street) }
   }
 
+  // No street is put back on to mains that are still struggling.
+  claim every street: Street {
+    if @is_lit(street) and not (old self).is_lit(street) { @frequency >= 49_500_000 }
+  }
+
   // The clock advances by this second's cycles.
   claim @clock.microcycles == old @clock.microcycles + old @frequency
   claim @trace == old @trace + [old @frequency]
