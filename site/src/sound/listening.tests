@@ -20,6 +20,12 @@ pub fn loudest_between(samples: [F64], low: Int, high: Int) -> Int? {
   List.filled_by(high - low + 1, i => low + i).max_by(hertz => strength(samples, F64(hertz)))
 }
 
+// Returns the loudest frequency within a tenth of this one, to the nearest hertz.
+pub fn note_near(samples: [F64], hertz: F64) -> F64 {
+  (low, high) = ((0.9 * hertz).to_int_clamped(), (1.1 * hertz).to_int_clamped())
+  F64(loudest_between(samples, low, high) else panic("the range isn't empty"))
+}
+
 pub fn peak(samples: [F64]) -> F64 { samples.map(sample => sample.abs()).max() else 0.0 }
 
 // Records a second of whatever `play` adds to each block. It's also given the time.

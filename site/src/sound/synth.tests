@@ -1,5 +1,5 @@
 import ../rules/evenings { Evening }
-import ./listening { loudest_between, peak, rate, strength }
+import ./listening { loudest_between, note_near, peak, rate, strength }
 
 const rehearsing = Scene { rehearsal: :monday, seconds: 0.0, is_hall_lit: true }
 
@@ -26,11 +26,61 @@ test "at 47 Hz the hum, the saw and the choir all sink, and the piano stays" {
   expect loudest_between(first_second(Scene { saws: 1, pitch: 0.94 }), 1100, 1210) == 1128
 }
 
+// At 28 seconds the three sections begin three different notes, and hold them for over a second.
+const chord = Scene { ..rehearsing, seconds: 28.0 }
+const chord_notes = [(Part.men, 336.4), (Part.sopranos, 400.0), (Part.altos, 533.9)]
+
+fn with_only(parts: [Part]) -> Synth {
+  var synth = Synth(F64(rate))
+  synth.choir.retain(section => parts.has(section.part))
+  synth
+}
+
+// Returns what one section adds to the last scene. An overtone of the hum could pass for a singer,
+// so all that's heard without the choir is taken away.
+fn sung_by(part: Part, scenes: [Scene]) -> List<F64> {
+  var present = with_only([part]), absent = with_only([]), sung = List<F64>()
+  for scene in scenes {
+    sung = present.hear(scene)
+    for i, sample in absent.hear(scene) { sung[i] -= sample }
+  }
+
+  sung
+}
+
+test "every section of the choir goes flat and sharp with the mains" {
+  (part, written) = each(chord_notes)
+  pitch = each(0.94, 1.0, 1.06)
+  sung = sung_by(part, [Scene { ..chord, pitch }])
+  expect note_near(sung, written).is_near(written * pitch, 1.0)
+  expect strength(sung, written * pitch) > 0.01
+}
+
+test "a note that's being held moves with the mains" {
+  // The sopranos hold their G for two seconds.
+  pitch = each(0.94, 1.06)
+  sung = sung_by(:sopranos, [chord, Scene { ..chord, seconds: 29.0, pitch }])
+  expect note_near(sung, 400.0).is_near(400.0 * pitch, 1.0)
+}
+
+test "the piano doubles every section at the written pitch, whatever the mains do" {
+  var synth = with_only([])
+  played = synth.hear(Scene { ..chord, pitch: each(0.94, 1.06) })
+  for (_, written) in chord_notes {
+    expect note_near(played, written).is_near(written, 1.0) and strength(played, written) > 0.01
+  }
+}
+
 test "in a dark hall the choir stops, and the piano plays on" {
   heard = first_second(Scene { ..rehearsing, pitch: 0.94, is_hall_lit: false })
   lit = first_second(Scene { ..rehearsing, pitch: 0.94 })
   expect strength(heard, 376.0) < strength(lit, 376.0) / 10.0
   expect strength(heard, 400.0) > 0.02
+}
+
+test "no section sings in the dark" {
+  (part, _) = each(chord_notes)
+  expect peak(sung_by(part, [Scene { ..chord, is_hall_lit: false }])) == 0.0
 }
 
 test "each thing makes a sound, which dies away to true silence" {
