@@ -1,0 +1,128 @@
+#!/usr/bin/env node
+// Plays the built site in Chromium, and measures the sound that reaches the loudspeakers. A page
+// test can't hear the audio thread, so this is what checks web_audio.stet.
+import { setTimeout as sleep } from "node:timers/promises"
+import { withSite } from "./support/chromium.mjs"
+import { listen, tapTheLoudspeakers } from "./support/ear.mjs"
+
+// Sound runs in real time, so each check waits for what it expects, and not for a fixed while.
+async function eventually(what, isSo) {
+  const deadline = Date.now() + 60_000
+  while (!(await isSo())) {
+    if (Date.now() > deadline) throw new Error(`Gave up waiting until ${what}`)
+    await sleep(50)
+  }
+}
+
+async function expectSound(page, what, isRight) {
+  await eventually(what, async () => {
+    const ears = await listen(page)
+    return ears.length === 2 && ears.every(isRight)
+  })
+  console.log(`ok: ${what}`)
+}
+
+const isSilent = heard => heard.peak < 0.0001
+
+// The hum is at twice the mains' frequency. Monday's round keeps coming back to the G that's two
+// octaves higher, where a singer is louder than the hum's overtone, and the piano's is at 400 Hz.
+async function expectRehearsalAt(page, mains) {
+  await expectSound(page, `the hum follows ${mains} Hz`, heard => heard.hasNote(2 * mains, 0.015))
+  await expectSound(page, `the choir follows ${mains} Hz`, heard => heard.strength(8 * mains) > 0.025)
+  await expectSound(page, `the piano ignores ${mains} Hz`, heard => heard.hasNote(400, 0.015))
+}
+
+function click(page, label) {
+  return eventually(`there's a button for "${label}"`, () => page.run(wanted => {
+    const button = [...document.querySelectorAll("button")]
+      .find(it => (it.ariaLabel ?? it.textContent) === wanted)
+    button?.click()
+    return button !== undefined
+  }, label, { userGesture: true }))
+}
+
+// This runs in the page. The frames' time moves only while the script lets it, so the island holds
+// still to be listened to, and the music runs on.
+function holdTheIsland() {
+  const request = window.requestAnimationFrame.bind(window)
+  let now = 0
+  window.requestAnimationFrame = callback => request(() => callback(now))
+  window.passFrames = async count => {
+    for (let frame = 0; frame < count + 2; frame++) {
+      if (frame < count) now += 250
+      await new Promise(request)
+    }
+  }
+}
+
+// Sets the gate, and plays until the meter's reading will do. Returns that reading.
+async function driveTheMains(page, gate, willDo) {
+  await page.run(percent => {
+    const slider = document.querySelector("[aria-label='Water gate']")
+    slider.value = percent
+    slider.dispatchEvent(new Event("input", { bubbles: true }))
+  }, gate)
+
+  let mains
+  await eventually(`the gate at ${gate}% has moved the meter`, async () => {
+    await page.run(() => passFrames(4))
+    mains = await page.run(() => parseFloat(document.querySelector(".figure").textContent))
+    return willDo(mains)
+  })
+  return mains
+}
+
+async function hearTheSamples(page) {
+  await click(page, "Too little power")
+  await expectRehearsalAt(page, 48.5)
+  await click(page, "Too much")
+  await expectRehearsalAt(page, 51.5)
+  await click(page, "Too much")
+  await expectSound(page, "a stopped sample is silent", isSilent)
+}
+
+async function hearAnEvening(page) {
+  await click(page, "Play with the meters")
+  const sharp = await driveTheMains(page, 100, mains => mains > 52)
+  await expectRehearsalAt(page, sharp)
+
+  await click(page, "Mute")
+  await expectSound(page, "a muted page is silent", isSilent)
+  const flat = await driveTheMains(page, 30, mains => mains < 48)
+  await expectSound(page, "it stays silent as the mains move", isSilent)
+  await click(page, "Unmute")
+  await expectRehearsalAt(page, flat)
+
+  // A phone suspends the sound of a page that's out of sight.
+  await click(page, "Pause")
+  await expectSound(page, "a paused page is silent", isSilent)
+  await page.run(() => tap.context.suspend())
+  await click(page, "Carry on")
+  await expectRehearsalAt(page, flat)
+}
+
+// These run in the page. The second is how a browser treats a site that has no https.
+function withNoWebAudio() { delete window.AudioContext }
+function withNoAudioThread() { delete BaseAudioContext.prototype.audioWorklet }
+
+async function playByTheMeters(page) {
+  await click(page, "Play with the meters")
+  await eventually("the page says that it has no sound", () => page.run(() =>
+    [...document.querySelectorAll("[role=alert]")].map(alert => alert.textContent).join("")
+      === "This browser wouldn't make the sound. You can still play by the meters."))
+  await driveTheMains(page, 100, mains => mains > 50.5)
+}
+
+await withSite(process.env.SITE, async open => {
+  for (const [setup, play] of [
+    [tapTheLoudspeakers, hearTheSamples],
+    [tapTheLoudspeakers, hearAnEvening],
+    [withNoWebAudio, playByTheMeters],
+    [withNoAudioThread, playByTheMeters],
+  ]) {
+    console.log(`${play.name}, ${setup.name}`)
+    const page = await open(holdTheIsland, setup)
+    await play(page)
+    await page.close()
+  }
+})
