@@ -30,6 +30,7 @@ pub fn Diesel.start_or_stop(edit self) {
 
 pub fn Diesel.run_for_a_second(edit self) {
   claim if @watts > old @watts { old @engine == :running }
+  claim @fuel_seconds == old @fuel_seconds - if old @engine == :stopped { 0 } else { 1 }
 
   target = if @engine == :running { full_watts } else { 0 }
   @watts += (target - @watts).clamp(-ramp_speed, ramp_speed)

@@ -1,4 +1,5 @@
-// The whole island, a second at a time. The brief's three rules are claimed here.
+// The whole island, a second at a time. The brief's three rules are claimed here, and so are those
+// for water, fuel and heat. The claims spell out their figures, so a part's constant can't drift.
 import ./demand { Appliance }
 import ./diesel { Diesel }
 import ./evenings { Evening }
@@ -37,6 +38,11 @@ pub type Grid {
   claim @trace.size <= evenings.seconds_long
 
 pub fn Grid.new(evening: Evening) -> Grid {
+  // An evening starts with just the water and fuel that it allows, and with hot baths.
+  claim result.evening == evening and result.heaters.owed_joules == 0
+  claim result.hydro.pond_joules * 100 == 60 * 3_600_000 * Int(evening.pond_percent)
+  claim result.diesel.fuel_seconds == 60 * Int(evening.fuel_minutes)
+
   Grid {
     evening,
     frequency: mains.nominal,
@@ -56,7 +62,14 @@ pub fn Grid.is_over(self) -> Bool { @second() == evenings.seconds_long }
 
 pub fn Grid.is_lit(self, street: Street) -> Bool { @protection.is_lit(street) }
 
-pub fn Grid.supply(self) -> Int { @hydro.watts() + @diesel.watts }
+pub fn Grid.supply(self) -> Int {
+  claim result == @turbine_watts() + @diesel.watts
+
+  @hydro.watts() + @diesel.watts
+}
+
+// The turbine gets what the gate lets through, if the pond and the stream have that much.
+spec fn Grid.turbine_watts(self) -> Int { min(@hydro.gate_watts, @hydro.pond_joules + 30_000) }
 
 pub fn Grid.demand(self) -> Int {
   rated = demand.rated_watts(@evening.happenings(), @second(), @protection, @heaters.watts())
@@ -83,6 +96,27 @@ pub fn Grid.obey(edit self, order: Order) {
   // The player reaches the pitch, the streets and the clock only by way of supply and demand.
   claim @frequency == old @frequency and @protection == old @protection
   claim @clock == old @clock and @trace == old @trace
+  claim @evening == old @evening and @outages == old @outages
+
+  // No order makes or loses any water, fuel or heat, or changes the supply at a stroke.
+  claim @hydro.pond_joules == old @hydro.pond_joules
+  claim @diesel.fuel_seconds == old @diesel.fuel_seconds
+  claim @heaters.owed_joules == old @heaters.owed_joules
+  claim @hydro.gate_watts == old @hydro.gate_watts and @diesel.watts == old @diesel.watts
+
+  // Each order works its own control, and no other. The diesel always starts from cold, and the
+  // heaters won't wait once they're a second more than seven minutes behind.
+  claim @hydro.setting == if order is :set_gate(setting) { setting } else { old @hydro.setting }
+  claim @diesel.engine == match order {
+    :switch_diesel if old @diesel.engine == :stopped and @diesel.fuel_seconds > 0 => :warming(240)
+    :switch_diesel => :stopped
+    else => old @diesel.engine
+  }
+
+  claim @heaters.is_postponed == match order {
+    :switch_heaters => not old @heaters.is_postponed and @heaters.owed_joules < 18_000 * 421
+    else => old @heaters.is_postponed
+  }
 
   match order {
     :set_gate(setting) => @hydro.set_gate(setting)
@@ -117,6 +151,26 @@ pub fn Grid.run_for_a_second(edit self) {
   // The clock advances by this second's cycles.
   claim @clock.microcycles == old @clock.microcycles + old @frequency
   claim @trace == old @trace + [old @frequency]
+  claim @evening == old @evening
+
+  // The pond gains what the stream brings and loses what the turbine supplied, up to its 60 kWh.
+  claim @hydro.pond_joules
+    == min(old @hydro.pond_joules + 30_000 - old @turbine_watts(), 60 * 3_600_000)
+
+  // The gate moves toward its setting by half a percent.
+  claim @hydro.setting == old @hydro.setting
+  claim @hydro.gate_watts == nearer(old @hydro.gate_watts, @hydro.setting * 1000, 500)
+
+  // The diesel burns fuel just when it's on, takes up its load only once it's warm, and otherwise
+  // sheds it. It stops by itself only when the tank is empty.
+  spec engine = old @diesel.engine
+  claim @diesel.fuel_seconds == old @diesel.fuel_seconds - if engine == :stopped { 0 } else { 1 }
+  claim @diesel.watts == nearer(old @diesel.watts, if engine == :running { 40_000 } else { 0 }, 200)
+  claim @diesel.engine == match engine {
+    _ if @diesel.fuel_seconds == 0 => :stopped
+    :warming(left) => if left > 1 { :warming(left - 1) } else { :running }
+    else => engine
+  }
 
   next = mains.swing(@frequency, @supply(), @demand())
   @trace.push(@frequency)
@@ -127,6 +181,10 @@ pub fn Grid.run_for_a_second(edit self) {
   @frequency = next
   @protection.watch_for_a_second(next)
   log_outages(edit @outages, @protection, @trace.size)
+}
+
+spec fn nearer(value: Int, target: Int, step: Int) -> Int {
+  if value < target { min(value + step, target) } else { max(value - step, target) }
 }
 
 fn log_outages(edit outages: List<Outage>, protection: Protection, second: Int) {

@@ -6,7 +6,7 @@ pub const catch_up_watts = 9000
 // After eight minutes without heat the taps run cold, and people switch their heaters back on.
 const cold_at_joules = usual_watts * 8 * 60
 
-pub type Heaters { pub readonly is_postponed: Bool, owed_joules: Int }
+pub type Heaters { pub readonly is_postponed: Bool, pub readonly owed_joules: Int }
   claim @owed_joules >= 0
   // Heaters are never held off once the water is cold.
   claim if @is_postponed { @owed_joules < cold_at_joules }

@@ -11,7 +11,11 @@ const gate_speed = 500
 
 pub type Percent = Int where 0 <= it <= 100
 
-pub type Hydro { pub readonly setting: Percent, gate_watts: Int, pond_joules: Int }
+pub type Hydro {
+  pub readonly setting: Percent,
+  pub readonly gate_watts: Int,
+  pub readonly pond_joules: Int,
+}
   claim 0 <= @gate_watts <= full_watts
   claim 0 <= @pond_joules <= full_pond
 
