@@ -72,12 +72,30 @@ pub fn Grid.supply(self) -> Int {
 spec fn Grid.turbine_watts(self) -> Int { min(@hydro.gate_watts, @hydro.pond_joules + 30_000) }
 
 pub fn Grid.demand(self) -> Int {
+  // It's the powerhouse's 4 kW and the streets' load, scaled by the square of the frequency.
+  spec at_50_hertz = 4000 + Street.all.sum(street => @load_of(street))
+  claim result == at_50_hertz * @frequency / 50_000_000 * @frequency / 50_000_000
+
   rated = demand.rated_watts(@evening.happenings(), @second(), @protection, @heaters.watts())
   mains.drawn_at(@frequency, rated)
 }
 
+// A dark street draws nothing.
+spec fn Grid.load_of(self, street: Street) -> Int {
+  if not @is_lit(street) { return 0 }
+  demand.street_watts(street, @evening.happenings(), @second(), @heater_watts())
+}
+
+// Heaters that are on take 18 kW, and up to half as much again for the heat that's owed.
+spec fn Grid.heater_watts(self) -> Int {
+  if @heaters.is_postponed or not @is_lit(:brae) { return 0 }
+  18_000 + min(@heaters.owed_joules, 9000)
+}
+
 // Returns how many of these appliances are switched on in a street, and have power.
 pub fn Grid.running(self, appliance: Appliance, street: Street) -> Int {
+  claim if not @is_lit(street) { result == 0 }
+
   if not @is_lit(street) { return 0 }
   @evening.happenings().sum(it => {
     if it.appliance == appliance and it.street == street { it.switched_on(@second()) } else { 0 }
@@ -171,6 +189,11 @@ pub fn Grid.run_for_a_second(edit self) {
     :warming(left) => if left > 1 { :warming(left - 1) } else { :running }
     else => engine
   }
+
+  // Heat that's postponed or cut off is owed in full, and only what the heaters draw pays it back.
+  // They come back on by themselves just when they're eight minutes behind.
+  claim @heaters.owed_joules == old @heaters.owed_joules + 18_000 - old @heater_watts()
+  claim @heaters.is_postponed == (old @heaters.is_postponed and @heaters.owed_joules < 18_000 * 480)
 
   next = mains.swing(@frequency, @supply(), @demand())
   @trace.push(@frequency)
