@@ -16,6 +16,22 @@ pub type Diesel {
   claim 0 <= @watts <= full_watts
   claim @fuel_seconds >= 0
   claim @engine == :stopped or @fuel_seconds > 0
+  claim if @engine is :warming(left) { 0 < left <= warm_up_seconds }
+
+// This is at least as much as it could still supply. It burns no fuel while it runs down, so part
+// of what was burned in warming up is counted as stored for that.
+pub spec fn Diesel.joules_left(self) -> Int {
+  claim result >= 0
+
+  run_down_seconds = full_watts / ramp_speed
+  stored = match @engine {
+    :stopped => run_down_seconds * @watts
+    :warming(left) => run_down_seconds * @watts + (warm_up_seconds - left) * full_watts
+    :running => run_down_seconds * full_watts
+  }
+
+  @fuel_seconds * full_watts + stored
+}
 
 pub fn Diesel.new(fuel_minutes: u8) -> Diesel {
   Diesel { engine: :stopped, watts: 0, fuel_seconds: Int(fuel_minutes) * 60 }
@@ -30,6 +46,7 @@ pub fn Diesel.start_or_stop(edit self) {
 
 pub fn Diesel.run_for_a_second(edit self) {
   claim if @watts > old @watts { old @engine == :running }
+  claim @joules_left() <= old @joules_left() - old @watts
   claim @fuel_seconds == old @fuel_seconds - if old @engine == :stopped { 0 } else { 1 }
 
   target = if @engine == :running { full_watts } else { 0 }

@@ -36,12 +36,33 @@ pub type Grid {
     if @protection.is_lit(street) { @frequency >= street.cut_below }
   }
   claim @trace.size <= evenings.seconds_long
+  // The player reaches the pitch, the streets and the clock only by way of supply and demand.
+  claim every method except [run_for_a_second] {
+    @frequency == old @frequency
+      and @protection == old @protection
+      and @clock == old @clock
+      and @trace == old @trace
+      and @evening == old @evening
+      and @outages == old @outages
+  }
+  // No order makes or loses any water, fuel or heat, or changes the supply at a stroke.
+  claim every method except [run_for_a_second] {
+    @hydro.pond_joules == old @hydro.pond_joules
+      and @diesel.fuel_seconds == old @diesel.fuel_seconds
+      and @heaters.owed_joules == old @heaters.owed_joules
+      and @hydro.gate_watts == old @hydro.gate_watts
+      and @diesel.watts == old @diesel.watts
+      and @joules_left() <= old @joules_left()
+  }
+
+spec fn Grid.joules_left(self) -> Int { @hydro.pond_joules + @diesel.joules_left() }
 
 pub fn Grid.new(evening: Evening) -> Grid {
   // An evening starts with just the water and fuel that it allows, and with hot baths.
   claim result.evening == evening and result.heaters.owed_joules == 0
   claim result.hydro.pond_joules * 100 == 60 * 3_600_000 * Int(evening.pond_percent)
   claim result.diesel.fuel_seconds == 60 * Int(evening.fuel_minutes)
+  claim result.diesel.joules_left() == 40_000 * result.diesel.fuel_seconds
 
   Grid {
     evening,
@@ -111,17 +132,6 @@ pub fn Grid.clock_error_ms(self) -> Int {
 }
 
 pub fn Grid.obey(edit self, order: Order) {
-  // The player reaches the pitch, the streets and the clock only by way of supply and demand.
-  claim @frequency == old @frequency and @protection == old @protection
-  claim @clock == old @clock and @trace == old @trace
-  claim @evening == old @evening and @outages == old @outages
-
-  // No order makes or loses any water, fuel or heat, or changes the supply at a stroke.
-  claim @hydro.pond_joules == old @hydro.pond_joules
-  claim @diesel.fuel_seconds == old @diesel.fuel_seconds
-  claim @heaters.owed_joules == old @heaters.owed_joules
-  claim @hydro.gate_watts == old @hydro.gate_watts and @diesel.watts == old @diesel.watts
-
   // Each order works its own control, and no other. The diesel always starts from cold, and the
   // heaters won't wait once they're a second more than seven minutes behind.
   claim @hydro.setting == if order is :set_gate(setting) { setting } else { old @hydro.setting }
@@ -189,6 +199,9 @@ pub fn Grid.run_for_a_second(edit self) {
     :warming(left) => if left > 1 { :warming(left - 1) } else { :running }
     else => engine
   }
+
+  // No power comes from nowhere, even while a stopped diesel runs down.
+  claim @joules_left() <= old @joules_left() + 30_000 - old @supply()
 
   // Heat that's postponed or cut off is owed in full, and only what the heaters draw pays it back.
   // They come back on by themselves just when they're eight minutes behind.
