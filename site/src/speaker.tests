@@ -1,5 +1,7 @@
 import test_tabs
-import ./playing { Silence, begin_monday, pass_minutes }
+import ./playing { Silence, begin_monday, open_the_page, pass_minutes }
+import ./rules/grid { Grid }
+import ./sound/scene { Scene }
 
 with test_tabs, Loudspeaker = Silence {}
 
@@ -14,4 +16,24 @@ test "what's heard follows the grid, and can be muted" {
   expect Loudspeaker.play.calls.last()?.args.is_muted == true
   tab.click("Unmute")
   expect Loudspeaker.play.calls.last()?.args.is_muted == false
+}
+
+test "by ear, the loudspeaker is told of every frame of an evening, up to the closing bell" {
+  set_time_limit(120s)
+  tab = open_the_page()
+  tab.click("Too little power")
+  tab.click("Play by ear")
+  tab.press("d")
+  already_sent = Loudspeaker.play.calls.size
+  pass_minutes(60)
+
+  var grid = Grid(:monday), expected = List<Scene>()
+  grid.obey(:switch_diesel)
+  while not grid.is_over() {
+    for _ in 0..5 { grid.run_for_a_second() }
+    expected.push(Scene.of(grid))
+  }
+
+  expect Loudspeaker.play.calls[already_sent..].map(call => call.args.scene) == expected
+  expect expected.any(it => it.pitch > 1.05) and expected.any(it => it.dark_streets > 0)
 }

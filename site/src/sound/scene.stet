@@ -25,6 +25,23 @@ pub data Scene {
 }
 
 pub fn Scene.of(grid: Grid) -> Scene {
+  claim result.is_over == grid.is_over()
+
+  // The pitch is the frequency, to far less than the millionth of a hertz that the grid counts in.
+  claim if not grid.is_over() {
+    (result.pitch * 50_000_000.0 - F64(grid.frequency)).abs() <= 0.001
+  }
+
+  // A running diesel turns with the mains.
+  claim if not grid.is_over() and grid.diesel.engine == :running {
+    result.diesel_speed == result.pitch
+  }
+
+  // The choir is rehearsing all evening, and has light just when Hall Square does.
+  claim if not grid.is_over() {
+    result.rehearsal == grid.evening and result.is_hall_lit == grid.is_lit(:hall)
+  }
+
   if grid.is_over() { return Scene { is_over: true } }
   pitch = F64(grid.frequency) / F64(mains.nominal)
   Scene {

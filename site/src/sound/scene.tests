@@ -20,3 +20,17 @@ test "the diesel starts slowly, and then turns with the mains" {
   for _ in 0..240 { engine.run_for_a_second() }
   expect speed_of(engine, 0.96) == 0.96
 }
+
+test "a stopped diesel is heard to run down" {
+  var grid = Grid(:monday)
+  grid.obey(:switch_diesel)
+  while grid.second() < 120 { grid.run_for_a_second() }
+  expect Scene.of(grid).diesel_speed == 0.625
+
+  while grid.second() < 500 { grid.run_for_a_second() }
+  grid.obey(:switch_diesel)
+  for share in [0.5, 0.0] {
+    for _ in 0..100 { grid.run_for_a_second() }
+    expect Scene.of(grid).diesel_speed.is_near(share * F64(grid.frequency) / 50e6, 1e-9)
+  }
+}

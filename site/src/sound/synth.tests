@@ -98,17 +98,37 @@ test "the music jumps to the island's time" {
   expect strength(heard, 336.4) > 0.02 and strength(first_second(rehearsing), 336.4) < 0.002
 }
 
-test "the busiest moment leaves some headroom" {
-  busy = Scene {
-    ..rehearsing,
-    rehearsal: each(Evening.all),
-    seconds: 72.0,
-    kettles: 46,
-    saws: 5,
-    diesel_speed: 1.0,
-  }
+test "a late frame doesn't make the music stumble" {
+  var on_time = Synth(F64(rate))
+  _ = on_time.hear(rehearsing)
+  var late = copy on_time
+  expect late.hear(Scene { ..rehearsing, seconds: 0.75 })
+    == on_time.hear(Scene { ..rehearsing, seconds: 1.0 })
+}
 
-  expect peak(first_second(busy)) < 0.7
+test "music that has run on through a stall, or fallen behind, goes back to the island's time" {
+  var synth = Synth(F64(rate))
+  _ = synth.hear(Scene { ..rehearsing, seconds: each(25.0, 29.5) })
+  expect strength(synth.hear(chord), 336.4) > 0.02
+}
+
+const busy = Scene { ..rehearsing, seconds: 72.0, kettles: 46, saws: 5, diesel_speed: 1.0 }
+
+test "the busiest moment leaves some headroom" {
+  expect peak(first_second(Scene { ..busy, rehearsal: each(Evening.all) })) < 0.7
+}
+
+test "neither ear is overloaded by wild mains, at a headset's sample rate or a studio's" {
+  sample_rate = each(8000, 44_100, 96_000)
+  pitch = each(0.0, 0.7, 0.9, 1.2)
+  var synth = Synth(F64(sample_rate)), block = List.filled(256, F32(0.0))
+
+  // The grid is proved never to light the hall under 45 Hz.
+  synth.follow(Scene { ..busy, pitch, diesel_speed: pitch, is_hall_lit: pitch >= 0.9 })
+  for _ in 0..sample_rate by 128 {
+    synth.fill(edit block)
+    expect block.all(sample => sample.abs() < 0.7)
+  }
 }
 
 fn peak_as_dark_streets_go(from: Int, to: Int) -> F64 {
