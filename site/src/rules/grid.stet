@@ -36,6 +36,10 @@ pub type Grid {
     if @protection.is_lit(street) { @frequency >= street.cut_below }
   }
   claim @trace.size <= evenings.seconds_long
+  // The star for the lights can't be won with a street in the dark.
+  claim if @outages.is_empty() {
+    every street: Street { @protection.is_lit(street) }
+  }
   // The player reaches the pitch, the streets and the clock only by way of supply and demand.
   claim every method except [run_for_a_second] {
     @frequency == old @frequency
@@ -60,6 +64,7 @@ spec fn Grid.joules_left(self) -> Int { @hydro.pond_joules + @diesel.joules_left
 pub fn Grid.new(evening: Evening) -> Grid {
   // An evening starts with just the water and fuel that it allows, and with hot baths.
   claim result.evening == evening and result.heaters.owed_joules == 0
+  claim result.trace.is_empty() and result.outages.is_empty()
   claim result.hydro.pond_joules * 100 == 60 * 3_600_000 * Int(evening.pond_percent)
   claim result.diesel.fuel_seconds == 60 * Int(evening.fuel_minutes)
   claim result.diesel.joules_left() == 40_000 * result.diesel.fuel_seconds
@@ -176,6 +181,20 @@ pub fn Grid.run_for_a_second(edit self) {
     if @is_lit(street) and not (old self).is_lit(street) { @frequency >= 49_500_000 }
   }
 
+  // Nobody is left in the dark: each unbroken minute of good mains brings back the last street out.
+  spec was_any_dark = any street: Street { not (old self).is_lit(street) }
+  spec waited = old @protection.steady_seconds + 1
+  claim @protection.steady_seconds
+    == if was_any_dark and @frequency >= 49_500_000 { waited % 60 } else { 0 }
+  claim every street: Street {
+    is_due = waited == 60 and @frequency >= 49_500_000 and (old self).is_lit_beyond(street)
+    if not (old self).is_lit(street) { @is_lit(street) == is_due }
+  }
+
+  // The log of cuts stays empty for just as long as every street stays lit.
+  claim @outages.is_empty()
+    == (old @outages.is_empty() and every street: Street { @is_lit(street) })
+
   // The clock advances by this second's cycles.
   claim @clock.microcycles == old @clock.microcycles + old @frequency
   claim @trace == old @trace + [old @frequency]
@@ -219,11 +238,20 @@ pub fn Grid.run_for_a_second(edit self) {
   log_outages(edit @outages, @protection, @trace.size)
 }
 
+spec fn Grid.is_lit_beyond(self, street: Street) -> Bool {
+  every later: Street {
+    if Int(later) > Int(street) { @is_lit(later) }
+  }
+}
+
 spec fn nearer(value: Int, target: Int, step: Int) -> Int {
   if value < target { min(value + step, target) } else { max(value - step, target) }
 }
 
 fn log_outages(edit outages: List<Outage>, protection: Protection, second: Int) {
+  claim outages.is_empty()
+    == (old outages.is_empty() and every street: Street { protection.is_lit(street) })
+
   for street in Street.all {
     open = outages.find_where(outage => outage.street == street and outage.until is none)
     if open is some(at) {

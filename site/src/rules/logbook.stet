@@ -23,6 +23,13 @@ pub fn Logbook.enter(edit self, evening: Evening, latest: Result) {
     @best.get(name) is some(after) and after.stars >= before.stars
   }
 
+  // The stars that were just won are kept, and under their own evening alone.
+  claim @best_for(evening) is some(kept) and kept.stars >= latest.stars
+  claim @best_for(evening) == latest or @best_for(evening) == (old self).best_for(evening)
+  claim every other: Evening {
+    other == evening or @best_for(other) == (old self).best_for(other)
+  }
+
   if @best_for(evening) is some(best) and best.rank() >= latest.rank() { return }
   @best[evening.name] = latest
 }

@@ -15,7 +15,7 @@ pub const restore_from = 49_500_000
 pub const restore_seconds = 60
 
 // Keeping only a count means that no street can be dark while one before it is lit.
-pub type Protection { dark_count: Int, steady_seconds: Int }
+pub type Protection { dark_count: Int, pub readonly steady_seconds: Int }
   claim 0 <= @dark_count <= Street.all.size
   claim 0 <= @steady_seconds < restore_seconds
 
@@ -25,6 +25,7 @@ pub fn Protection.is_lit(self, street: Street) -> Bool { Int(street) >= @dark_co
 
 pub proof fn keeps_the_posted_order(protection: Protection, earlier: Street, later: Street) {
   claim if Int(earlier) < Int(later) and protection.is_lit(earlier) { protection.is_lit(later) }
+  claim if Int(earlier) < Int(later) { earlier.cut_below > later.cut_below }
 }
 
 pub fn Protection.watch_for_a_second(edit self, frequency: Frequency) {
