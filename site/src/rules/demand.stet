@@ -29,6 +29,7 @@ pub fn Happening.peak_watts(self) -> Int { @appliance.watts * @count }
 
 pub fn Happening.switched_on(self, second: Int) -> Int {
   claim result == @count_at(second)
+  claim 0 <= result <= @count
 
   var count = 0
   for place in 0..Int(@count) {
@@ -50,7 +51,7 @@ spec fn Happening.count_at(self, second: Int) -> Int {
 spec fn Happening.watts_at(self, second: Int) -> Int {
   opaque
 
-  claim result >= 0
+  claim 0 <= result <= 255 * 12_000
 
   @count_at(second) * @appliance.watts
 }
@@ -99,6 +100,10 @@ pub fn rated_watts(
         0
       }
     })
+
+  claim if heater_watts >= 0 {
+    0 <= result <= 38_000 + heater_watts + happenings.size * 255 * 12_000
+  }
 
   proof adds_up_by_street(happenings, second, protection)
   lamps = Street.all.filter(street => protection.is_lit(street)).sum(lamp_watts)

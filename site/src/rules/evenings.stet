@@ -17,6 +17,9 @@ pub table advice(evening: Evening) -> Str {
 }
 
 pub fn Evening.happenings(self) -> [Happening] {
+  // This is what keeps the sums of demand from overflowing.
+  claim result.size <= 100
+
   match self {
     :monday => monday
     :wednesday => wednesday

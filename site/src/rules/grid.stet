@@ -35,7 +35,10 @@ pub type Grid {
   claim every street: Street {
     if @protection.is_lit(street) { @frequency >= street.cut_below }
   }
+  // No count can outgrow the evening.
   claim @trace.size <= evenings.seconds_long
+  claim 0 <= @clock.microcycles <= mains.runaway * @trace.size
+  claim @heaters.owed_joules <= 18_000 * @trace.size
   // The star for the lights can't be won with a street in the dark.
   claim if @outages.is_empty() {
     every street: Street { @protection.is_lit(street) }
@@ -98,6 +101,8 @@ pub fn Grid.supply(self) -> Int {
 spec fn Grid.turbine_watts(self) -> Int { min(@hydro.gate_watts, @hydro.pond_joules + 30_000) }
 
 pub fn Grid.demand(self) -> Int {
+  claim never panics
+
   // It's the powerhouse's 4 kW and the streets' load, scaled by the square of the frequency.
   spec at_50_hertz = 4000 + Street.all.sum(street => @load_of(street))
   claim result == at_50_hertz * @frequency / 50_000_000 * @frequency / 50_000_000
@@ -137,6 +142,8 @@ pub fn Grid.clock_error_ms(self) -> Int {
 }
 
 pub fn Grid.obey(edit self, order: Order) {
+  claim never panics
+
   // Each order works its own control, and no other. The diesel always starts from cold, and the
   // heaters won't wait once they're a second more than seven minutes behind.
   claim @hydro.setting == if order is :set_gate(setting) { setting } else { old @hydro.setting }
@@ -160,6 +167,9 @@ pub fn Grid.obey(edit self, order: Order) {
 
 pub fn Grid.run_for_a_second(edit self) {
   require not @is_over()
+
+  // A panic would stop the evening dead, and no other claim would say anything about it.
+  claim never panics
 
   // Pitch rises just when supply exceeds demand, and falls just when it's short.
   spec surplus = old @supply() - old @demand()
