@@ -1,5 +1,5 @@
-import test_tabs { wait }
-import ./playing { Silence, begin_monday, text_at }
+import test_tabs { css, wait }
+import ./playing { Silence, begin_monday, open_the_page, pass_minutes, text_at }
 import ./speaker { Loudspeaker }
 
 with test_tabs, Loudspeaker = Silence {}
@@ -26,4 +26,30 @@ test "a stall costs the player only a quarter of a second, and isn't made up aft
   tab.set_frame_rate(20)
   wait(4s)
   expect text_at(tab, "time") == "7:06"
+}
+
+test "two tabs that finish at the same moment both keep their results" {
+  set_time_limit(120s)
+  other = open_the_page()
+  other.click(css(".evening b", text: "Wednesday"))
+  other.click("Play by ear")
+  tab = begin_monday()
+  playing.keep_monday_for_two_stars(tab)
+  expect text_at(other, "time") == "8:00"
+  expect text_at(open_the_page(), ".best") == "★★☆ 88% in tune | ☆☆☆ 33% in tune, by ear"
+}
+
+test "a logbook that can't be read doesn't stop the game, or the next result from being kept" {
+  set_time_limit(120s)
+  too_many_stars = `{"best":{"monday":{"stars":4,"is_by_ear":true,"in_tune_percent":90}}}`
+  tab = test_tabs.open_blank_tab()
+  tab.store(:local, "logbook", each("scribbles", too_many_stars))
+  tab.visit("/")
+  tab.set_frame_rate(4)
+  expect tab.count(css(".evening")) == 3 and tab.count(css(".best")) == 0
+  tab.click("Play with the meters")
+  playing.keep_monday_for_two_stars(tab)
+  expect text_at(open_the_page(), ".best") == "★★☆ 88% in tune"
+  expect tab.stored(:local, "logbook")
+    == `{"best":{"monday":{"stars":2,"is_by_ear":false,"in_tune_percent":88}}}`
 }
