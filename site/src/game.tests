@@ -28,6 +28,16 @@ test "a stall costs the player only a quarter of a second, and isn't made up aft
   expect text_at(tab, "time") == "7:06"
 }
 
+test "a look at the meters isn't held against the next evening" {
+  set_time_limit(120s)
+  tab = begin_monday()
+  tab.click("Pause")
+  tab.click("Give up this evening")
+  tab.click("Play by ear")
+  pass_minutes(60)
+  expect tab.is_visible("All by ear")
+}
+
 test "two tabs that finish at the same moment both keep their results" {
   set_time_limit(120s)
   other = open_the_page()

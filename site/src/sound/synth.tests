@@ -98,6 +98,20 @@ test "the music jumps to the island's time" {
   expect strength(heard, 336.4) > 0.02 and strength(first_second(rehearsing), 336.4) < 0.002
 }
 
+test "each evening has its own round" {
+  // After two and a half seconds the sopranos are on a B, an A and a G.
+  (evening, hertz) = each((Evening.monday, 504), (Evening.wednesday, 449), (Evening.saturday, 400))
+  sung = sung_by(:sopranos, [Scene { ..rehearsing, rehearsal: evening, seconds: 2.42 }])[..2400]
+  expect [400, 449, 504].max_by(note => strength(sung, F64(note))) == hertz
+}
+
+test "a sample begins with the whole choir, which sings on past the length of an evening" {
+  (part, _) = each(chord_notes)
+  sample = Scene { ..rehearsing, seconds: none }
+  expect peak(sung_by(part, [sample])) > 0.05
+  expect peak(sung_by(part, [Scene { ..rehearsing, seconds: 181.0 }, sample])) > 0.05
+}
+
 test "a late frame doesn't make the music stumble" {
   var on_time = Synth(F64(rate))
   _ = on_time.hear(rehearsing)
@@ -140,4 +154,10 @@ fn peak_as_dark_streets_go(from: Int, to: Int) -> F64 {
 test "a breaker bangs when a street goes off, and not when one comes back" {
   usual = peak_as_dark_streets_go(0, 0)
   expect peak_as_dark_streets_go(1, 2) > usual + 0.1 and peak_as_dark_streets_go(2, 1) == usual
+}
+
+test "the closing bell rings once, though muting and unmuting send its scene again" {
+  var synth = Synth(F64(rate))
+  struck = peak(synth.hear(Scene { is_over: true }))
+  expect peak(synth.hear(Scene { is_over: true })) < struck / 2.0
 }
