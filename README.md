@@ -4,10 +4,11 @@ Balance a tiny power grid by ear. The village choir takes its pitch from the ref
 
 It's written in Stet, whose pages are experimental.
 
-    stet run --watch    # serves it at http://127.0.0.1:8080
-    stet prove          # proves the claims
-    stet test           # needs Node 22.15 or later, and Chromium
-    stet release        # writes the site to site/dist
+    stet run --watch       # serves it at http://127.0.0.1:8080
+    stet prove             # proves the claims
+    stet test              # needs Node 22.15 or later, and Chromium
+    stet test --scripts    # also listens to the built site, for half a minute
+    stet release           # writes the site to site/dist
 
 The sound needs https or a local address. Without it, the page says so, and can be played by its meters.
 
@@ -30,15 +31,28 @@ These are proved, for every second of every evening, whatever the player does. T
 - **The frequency rises just when supply exceeds demand, and falls just when it's short,** except that it can't pass 0 or 60 Hz.
 - **Protection cuts off streets in the posted order.** A street is cut off just when the frequency drops under its posted figure, and is never dark while one before it is lit. None is cut off while supply meets demand, or put back under 49.5 Hz.
 - **The town clock advances by exactly the cycles generated,** to the millionth of a cycle. Its error is a fiftieth of a second for each whole cycle too many or too few.
+- **A dark street draws nothing.** The demand is the powerhouse's, and that of the lamps, heaters and appliances in each lit street. A cut takes at least 5 kW off the load, as rated at 50 Hz.
+- **Streets come back.** Each unbroken minute at 49.5 Hz or more brings back the last one out, and nothing else does.
+- **No order makes water, fuel or heat.** Each works its own control, and no other.
+- **Each second uses what it should.** The pond gains the stream's water and loses the turbine's, and spills only when it's full. The diesel burns fuel just when it's on, is never on without any, and takes up its load only after four minutes of warming. The supply never adds up to more than the pond, the stream and the fuel had in them.
+- **Heat that's postponed or cut off is owed in full,** and is paid back only by what the heaters add to the load. They're never postponed once the water is cold.
+- **No order and no second makes the grid panic.**
 
-It's also proved, of each part by itself, that the turbine uses only the water that the pond and the stream have, that the diesel is never on without fuel, that heaters are never postponed once the water is cold, and that entering a result in the logbook never costs a star. The proofs are about calls that return, and don't rule out a panic.
+Beyond the grid, it's proved that:
+
+- The scene that's made for the synthesizer has the grid's pitch, the same speed for a running diesel, and light in the hall just when Hall Square has it.
+- Each of the three goals is met just when the evening's trace, log of cuts and clock say so, and that log is empty just when no street has been dark.
+- The logbook keeps at least the stars that were just won, under their own evening, and never loses one.
+
+The proofs stop at those values. They take the tables as given: the posted figures, each lamp's and appliance's watts, and each evening's happenings, pond and fuel. Outside the grid's orders, seconds and demand, they're about calls that return, and don't rule out a panic. That the page runs no second after eight o'clock, and that a saved result is in range, are checked at run time.
 
 The rest is only tested:
 
-- That the grid runs each of those parts once a second.
-- Adding up the supply and the demand, restoring a street after a steady minute, making up postponed heat, and the log of cuts.
-- That the pitch you hear follows the frequency. The tests measure the synthesizer's samples, and find that the hum, the saws and the choir sink while the piano holds.
-- The stars, and that all three can be won on each evening.
+- **The synthesizer,** by measuring its samples. The hum, the saws and each section of the choir go flat and sharp with the mains, the diesel fires as fast as it turns, and the piano holds.
+- **What reaches the loudspeakers.** [test/listen.mjs](test/listen.mjs) plays the built site in Chromium, and listens to both channels. The hum and the choir follow the meter while the piano holds, and a mute or a pause is silent. It also sees that a browser with no sound is told so.
+- **The pace.** The page runs twenty of the grid's seconds in each real one, at 4 to 144 frames a second, and doesn't charge for a stall.
+- The figures in the tables, how far a surplus moves the frequency, and the entries in the log of cuts.
+- Counting the stars, that all three can be won on each evening, and saving a result, even from two tabs at once.
 - The controls, the keys, and the figures and drawings on the page.
 
 It has been tried only in Chromium, and its sound has been measured but not yet judged by a listener.
@@ -47,6 +61,9 @@ It has been tried only in Chromium, and its sound has been measured but not yet 
 
 - The mains are at 50 Hz, so the hum is at 100 Hz. That's a slightly sharp G, and the piano is tuned to it.
 - Demand is what the island really draws, which falls with the square of the frequency. So a small shortfall settles at a lower pitch.
+- Heat is counted at the heaters' rating at 50 Hz, so slow mains don't put the baths behind.
+- A stopped diesel sheds its load over as much as 200 seconds, and burns no fuel while it does. Its warm-up has already paid for that.
+- A gap of over a quarter of a second between frames is a stall, and the island moves on by only that quarter.
 - Streets come back by themselves, in the reverse order.
 - The town clock shares the powerhouse's line, which is never cut, so it counts every cycle.
 - The hall goes last. The choir then stops, and the pianist plays on.
@@ -54,6 +71,6 @@ It has been tried only in Chromium, and its sound has been measured but not yet 
 
 ## The code
 
-In site/src, rules/ has the grid, sound/ has the synthesizer, and views/ has what's drawn. The first two have no vars or views. game.stet has the state, and speaker.stet and web_audio.stet carry it to the audio thread.
+In site/src, rules/ has the grid, sound/ has the synthesizer, and views/ has what's drawn. The first two have no vars or views. game.stet has the state, and speaker.stet and web_audio.stet carry it to the audio thread. test/ has the script that listens to the built site.
 
 The page uses Stet's look, icons, dialog and shortcuts. It leaves out data_table, because the posted order and the log of cuts are short lists whose order is their meaning. It leaves out toasts, which would cover the controls during play, and tabs, since the evenings are a choice for the buttons below them. The keys are printed by their controls, so there are no tooltips.
