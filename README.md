@@ -40,7 +40,7 @@ These are proved, for every second of every evening, whatever the player does. T
 
 Beyond the grid, it's proved that:
 
-- The scene that's made for the synthesizer has the grid's pitch, the same speed for a running diesel, and light in the hall just when Hall Square has it.
+- Until the evening ends, the scene that's made for the synthesizer has the grid's pitch, the same speed for a running diesel, and light in the hall just when Hall Square has it.
 - Each of the three goals is met just when the evening's trace, log of cuts and clock say so, and that log is empty just when no street has been dark.
 - The logbook keeps at least the stars that were just won, under their own evening, and never loses one.
 
