@@ -92,6 +92,13 @@ test "each thing makes a sound, which dies away to true silence" {
   expect peak(synth.hear(Scene {})) == 0.0
 }
 
+test "flat mains still sound flat as they fade, at a pause or at eight o'clock" {
+  var synth = Synth(F64(rate))
+  _ = synth.hear(Scene { is_hall_lit: true, pitch: 0.92 })
+  fading = synth.hear(each(Scene {}, Scene { is_over: true }))
+  expect note_near(fading, 96.0) == 92.0
+}
+
 test "the music jumps to the island's time" {
   // After 28 seconds, the men are holding the E above middle C.
   heard = first_second(Scene { ..rehearsing, seconds: 28.0 })
