@@ -20,6 +20,21 @@ test "every motor follows the mains down and up, as far as their runaway speed" 
   }
 }
 
+type PitchPercent = Int where 70 <= it <= 120
+
+test "every motor fades on the note that it had, whatever scene stops it" (
+  last: PitchPercent,
+  next: PitchPercent,
+  is_over: Bool,
+) {
+  (scene, note) = each(refrigerator_alone, generator_alone, saws_alone)
+  var machines = Machines(step)
+  _ = machines.hear(Scene { ..scene, pitch: F64(last) / 100.0 })
+  fading = machines.hear(Scene { pitch: F64(next) / 100.0, is_over })
+  hertz = note * F64(last) / 100.0
+  expect [-2.0, 0.0, 2.0].max_by(off => strength(fading, hertz + off)) == 0.0
+}
+
 test "the hum's overtones, which are all that a phone can play of it, move with it" {
   pitch = each(0.97, 1.03)
   var machines = Machines(step)
