@@ -41,8 +41,11 @@ pub fn Machines.play(edit self, edit mix: [F64], scene: Scene) {
   kettles = 0.022 * F64(scene.kettles).cbrt()
   diesel = min(scene.diesel_speed * 3.0, 0.7)
   share = @step / 0.1
+
+  // A scene with no motor in it says nothing of the mains, so the last ones fade on their own note.
+  wanted_pitch = if hum > 0.0 or saws > 0.0 { scene.pitch } else { @pitch.value }
   for edit sample in mix {
-    pitch = @pitch.toward(scene.pitch, @step / 0.02)
+    pitch = @pitch.toward(wanted_pitch, @step / 0.02)
     angle = tau * @motor.advance(songs.hum_hertz * pitch * @step)
     noise = 2.0 * @noise.float() - 1.0
     sample += @hum_level.toward(hum, share) * refrigerator(angle)
