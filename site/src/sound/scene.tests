@@ -34,3 +34,17 @@ test "a stopped diesel is heard to run down" {
     expect Scene.of(grid).diesel_speed.is_near(share * F64(grid.frequency) / 50e6, 1e-9)
   }
 }
+
+test "a diesel that's started again as it runs down doesn't lose its speed at a stroke" {
+  var grid = Grid(:monday)
+  grid.obey(:switch_diesel)
+  while grid.second() < 500 { grid.run_for_a_second() }
+  grid.obey(:switch_diesel)
+  grid.obey(:switch_diesel)
+  expect grid.diesel.watts == 40_000
+  expect Scene.of(grid).diesel_speed.is_near(F64(grid.frequency) / 50e6, 1e-9)
+
+  // By now it has all but shed its load, and is gathering speed again.
+  for _ in 0..160 { grid.run_for_a_second() }
+  expect Scene.of(grid).diesel_speed == 0.75
+}
