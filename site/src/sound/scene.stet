@@ -37,6 +37,11 @@ pub fn Scene.of(grid: Grid) -> Scene {
     result.diesel_speed == result.pitch
   }
 
+  // Power never comes from a diesel that sounds too slow to give it, whatever its switch says.
+  claim if not grid.is_over() {
+    result.diesel_speed >= result.pitch * F64(grid.diesel.watts) / 40_000.0 - 0.000001
+  }
+
   // The choir is rehearsing all evening, and has light just when Hall Square does.
   claim if not grid.is_over() {
     result.rehearsal == grid.evening and result.is_hall_lit == grid.is_lit(:hall)
