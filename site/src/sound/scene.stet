@@ -65,11 +65,13 @@ fn running_anywhere(grid: Grid, appliance: Appliance) -> Int {
   Street.all.sum(street => grid.running(appliance, street))
 }
 
-// The diesel gathers speed as it warms, and is then locked to the mains.
+// The diesel gathers speed as it warms, and is then locked to the mains. Once stopped, it slows as
+// it sheds its load, and may be started again before it has.
 fn speed_of(engine: Diesel, pitch: F64) -> F64 {
+  running_down = pitch * F64(engine.watts) / F64(diesel.full_watts)
   match engine.engine {
-    :warming(left) => 1.0 - 0.75 * F64(left) / F64(diesel.warm_up_seconds)
+    :warming(left) => max(1.0 - 0.75 * F64(left) / F64(diesel.warm_up_seconds), running_down)
     :running => pitch
-    :stopped => pitch * F64(engine.watts) / F64(diesel.full_watts)
+    :stopped => running_down
   }
 }
