@@ -101,6 +101,16 @@ async function hearAnEvening(page) {
   await expectRehearsalAt(page, flat)
 }
 
+// A page test can only make a capital with Shift, which is a different shortcut.
+async function pauseWithCapsLock(page) {
+  await click(page, "Play with the meters")
+  await expectSound(page, "the evening has begun", heard => heard.hasNote(100, 0.015))
+  await page.press("P")
+  await expectSound(page, "a capital P pauses", isSilent)
+  await page.press("P")
+  await expectSound(page, "a capital P carries on", heard => heard.hasNote(100, 0.015))
+}
+
 // These run in the page. The second is how a browser treats a site that has no https.
 function withNoWebAudio() { delete window.AudioContext }
 function withNoAudioThread() { delete BaseAudioContext.prototype.audioWorklet }
@@ -117,6 +127,7 @@ await withSite(process.env.SITE, async open => {
   for (const [setup, play] of [
     [tapTheLoudspeakers, hearTheSamples],
     [tapTheLoudspeakers, hearAnEvening],
+    [tapTheLoudspeakers, pauseWithCapsLock],
     [withNoWebAudio, playByTheMeters],
     [withNoAudioThread, playByTheMeters],
   ]) {

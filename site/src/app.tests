@@ -18,6 +18,21 @@ test "each key does what the sheet says" {
   expect not tab.is_visible("Carry on")
 }
 
+test "printing the page doesn't end a pause" {
+  tab = begin_monday()
+  tab.click("Pause")
+  tab.press("ctrl+p")
+  expect tab.is_visible("Carry on")
+}
+
+test "M mutes during a pause, where the sheet offers it" {
+  tab = begin_monday()
+  tab.click("Pause")
+  tab.press("m")
+  tab.click("Carry on")
+  expect Loudspeaker.play.calls.last()?.args.is_muted == true
+}
+
 test "a held key keeps winding the gate, but throws a switch only once" {
   tab = begin_monday()
   tab.focus("Cover the meters")

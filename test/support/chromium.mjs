@@ -95,6 +95,12 @@ async function openPage(send, url, setups) {
   return {
     close: () => send("Target.closeTarget", { targetId }),
 
+    async press(key) {
+      for (const type of ["keyDown", "keyUp"]) {
+        await send("Input.dispatchKeyEvent", { type, key }, sessionId)
+      }
+    },
+
     // Calls a function in the page. The browser allows sound only after a `userGesture`.
     async run(code, argument, { userGesture = false } = {}) {
       const expression = `(${code})(${JSON.stringify(argument)})`
