@@ -1,6 +1,6 @@
 // The keyboard. One list feeds both the keys and the sheet that explains them.
 import widgets/shortcuts { Command }
-import ./game
+import ./game { Phase }
 import ./speaker
 
 pub type Move = open_gate | close_gate | diesel | heaters | towel | pause | mute
@@ -17,9 +17,16 @@ pub const commands: List<Command<Move>> = [
 
 var listener = shortcuts.Listener()
 
+table works_on(phase: Phase, move: Move) -> Bool {
+  :playing | _      => true
+  :paused  | :pause => true
+  _        | :mute  => true
+  _        | _      => false
+}
+
+// A key that doesn't work on this screen is left to the browser, so the arrows can still scroll.
 pub fn press(event: KeyEvent) {
-  if game.phase != :playing { return }
-  move = @listener.press(event, commands) else return
+  move = @listener.press(event, commands.filter(it => works_on(game.phase, it.id))) else return
   match move {
     :open_gate => game.open_gate()
     :close_gate => game.close_gate()
@@ -29,6 +36,7 @@ pub fn press(event: KeyEvent) {
     :heaters => game.give(:switch_heaters)
     :towel => game.move_towel()
     :mute => speaker.mute_or_unmute()
+    :pause if game.phase == :paused => speaker.carry_on()
     :pause => game.pause()
   }
 }

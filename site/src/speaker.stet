@@ -36,6 +36,12 @@ pub fn start_or_stop(chosen: Sample) {
 
 pub fn stop_sample() { @sample = none }
 
+// A phone may have stopped the sound while the page was out of sight.
+pub fn carry_on() {
+  Loudspeaker.switch_on()
+  game.resume()
+}
+
 pub fn mute_or_unmute() { @is_muted = not @is_muted }
 
 task send_changes {

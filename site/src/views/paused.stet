@@ -2,25 +2,20 @@ import widgets/dialog
 import widgets/shortcuts
 import ../game
 import ../keys
-import ../speaker { Loudspeaker }
+import ../speaker
 
-// A phone may have stopped the sound while the page was out of sight.
-fn carry_on() {
-  Loudspeaker.switch_on()
-  game.resume()
-}
-
+// A key doesn't leave a dialog, so the page's own handler never hears these.
 pub view Paused() {
   <dialog.Dialog
     aria-label="Paused"
-    on.keydown={if event.key == "p" and not event.repeat { carry_on() }}
-    on.close={carry_on()}
+    on.keydown={keys.press(event)}
+    on.close={speaker.carry_on()}
   >
     <h2>"The island is holding its breath."</h2>
     <shortcuts.Sheet commands={keys.commands}/>
     <footer>
       <button on.click={game.choose(game.island.evening)}>"Give up this evening"</button>
-      <button class="primary" autofocus on.click={carry_on()}>"Carry on"</button>
+      <button class="primary" autofocus on.click={speaker.carry_on()}>"Carry on"</button>
     </footer>
   </dialog.Dialog>
 }
