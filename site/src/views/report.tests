@@ -59,6 +59,18 @@ test "an evening by ear, with a little too much water" {
   expect text_at(tab, ".best") == "★★☆ 88% in tune, by ear"
 }
 
+test "a cut on the stroke of eight is borne out by the lowest pitch and the trace" {
+  set_time_limit(120s)
+  tab = begin_monday()
+  tab.type("Water gate", "80")
+  pass_minutes(56)
+  tab.type("Water gate", "10")
+  pass_minutes(4)
+  expect tab.texts(css(".finding li")) == ["Quarry Road, 8:00 to 8:00"]
+  expect tab.has_text(css(".findings"), "Lowest: 47.97 Hz")
+  expect (tab.attribute(css(".trace"), "points") else "").ends_with(" 3600,2026 ")
+}
+
 test "one peek under the towel means that it wasn't by ear" {
   set_time_limit(120s)
   tab = open_the_page()
