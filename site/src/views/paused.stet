@@ -6,11 +6,7 @@ import ../speaker
 
 // A key doesn't leave a dialog, so the page's own handler never hears these.
 pub view Paused() {
-  <dialog.Dialog
-    aria-label="Paused"
-    on.keydown={keys.press(event)}
-    on.close={speaker.carry_on()}
-  >
+  <dialog.Dialog aria-label="Paused" on.keydown={keys.press(event)} on.close={speaker.carry_on()}>
     <h2>"The island is holding its breath."</h2>
     <shortcuts.Sheet commands={keys.commands}/>
     <footer>
