@@ -43,6 +43,10 @@ pub type Grid {
   claim if @outages.is_empty() {
     every street: Street { @protection.is_lit(street) }
   }
+  // Each cut in the log began at a second when the frequency was under that street's figure.
+  claim every outage in @outages {
+    0 <= outage.from <= @trace.size and @frequency_at(outage.from) < outage.street.cut_below
+  }
   // The player reaches the pitch, the streets and the clock only by way of supply and demand.
   claim every method except [run_for_a_second] {
     @frequency == old @frequency
@@ -63,6 +67,8 @@ pub type Grid {
   }
 
 spec fn Grid.joules_left(self) -> Int { @hydro.pond_joules + @diesel.joules_left() }
+
+spec fn Grid.frequency_at(self, second: Int) -> Int { @trace.get(second) else @frequency }
 
 pub fn Grid.new(evening: Evening) -> Grid {
   // An evening starts with just the water and fuel that it allows, and with hot baths.
@@ -139,6 +145,17 @@ pub fn Grid.clock_error_ms(self) -> Int {
   claim result == (@trace.sum().floor_div(1_000_000) - 50 * @trace.size) * 20
 
   @clock.shown_ms() - @second() * 1000
+}
+
+// Returns the lowest and the highest frequency of the evening so far.
+pub fn Grid.extremes(self) -> (Int, Int) {
+  claim every second in 0..=@trace.size { result.0 <= @frequency_at(second) <= result.1 }
+  claim every it in [result.0, result.1] { it == @frequency or @trace.has(it) }
+
+  // Nobody is told that a street was cut off though the pitch never fell far enough.
+  claim every outage in @outages { result.0 < outage.street.cut_below }
+
+  (@trace.min() else @frequency, @trace.max() else @frequency)
 }
 
 pub fn Grid.obey(edit self, order: Order) {

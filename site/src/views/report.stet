@@ -40,17 +40,16 @@ pub view Report(grid: Grid) {
         goal="{verdict.in_tune_goal_percent}% or more in the green band"
         is_met={@outcome.meets(:choir)}
       >
-        <p>"Lowest: {extreme(grid.trace.min())}"</p>
-        <p>"Highest: {extreme(grid.trace.max())}"</p>
+        (lowest, highest) = grid.extremes()
+        <p>"Lowest: {extreme(lowest)}"</p>
+        <p>"Highest: {extreme(highest)}"</p>
       </Finding>
       <LightsFinding outages={grid.outages} is_met={@outcome.meets(:lights)}/>
     </div>
   </section>
 }
 
-fn extreme(frequency: Int?) -> Text {
-  frequency.map(it => "{words.hertz(it)}, {words.pitch(it)}") else ""
-}
+fn extreme(frequency: Int) -> Text { "{words.hertz(frequency)}, {words.pitch(frequency)}" }
 
 view ClockFinding(grid: Grid, is_met: Bool) {
   <Finding
