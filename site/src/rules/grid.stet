@@ -43,6 +43,10 @@ pub type Grid {
   claim if @outages.is_empty() {
     every street: Street { @protection.is_lit(street) }
   }
+  // Every dark street is in the log, as a cut that hasn't ended.
+  claim every street: Street {
+    @protection.is_lit(street) or is_logged_as_dark(@outages, street)
+  }
   // Each cut in the log began at a second when the frequency was under that street's figure.
   claim every outage in @outages {
     0 <= outage.from <= @trace.size and @frequency_at(outage.from) < outage.street.cut_below
@@ -147,7 +151,7 @@ pub fn Grid.clock_error_ms(self) -> Int {
   @clock.shown_ms() - @second() * 1000
 }
 
-// Returns the lowest and the highest frequency of the evening so far.
+// Returns the lowest and the highest frequency of the evening, up to and including this moment.
 pub fn Grid.extremes(self) -> (Int, Int) {
   claim every second in 0..=@trace.size { result.0 <= @frequency_at(second) <= result.1 }
   claim every it in [result.0, result.1] { it == @frequency or @trace.has(it) }
@@ -155,7 +159,7 @@ pub fn Grid.extremes(self) -> (Int, Int) {
   // Nobody is told that a street was cut off though the pitch never fell far enough.
   claim every outage in @outages { result.0 < outage.street.cut_below }
 
-  (@trace.min() else @frequency, @trace.max() else @frequency)
+  (min(@trace.min() else @frequency, @frequency), max(@trace.max() else @frequency, @frequency))
 }
 
 pub fn Grid.obey(edit self, order: Order) {
@@ -275,9 +279,27 @@ spec fn nearer(value: Int, target: Int, step: Int) -> Int {
   if value < target { min(value + step, target) } else { max(value - step, target) }
 }
 
+spec fn is_logged_as_dark(outages: [Outage], street: Street) -> Bool {
+  any outage in outages { outage.street == street and outage.until is none }
+}
+
 fn log_outages(edit outages: List<Outage>, protection: Protection, second: Int) {
   claim outages.is_empty()
     == (old outages.is_empty() and every street: Street { protection.is_lit(street) })
+  claim every street: Street {
+    protection.is_lit(street) or is_logged_as_dark(outages, street)
+  }
+
+  // The earlier entries keep their street and their start, and any new one is for a fresh cut.
+  claim every i, outage in outages {
+    if (old outages).get(i) is some(before) {
+      outage.street == before.street and outage.from == before.from
+    } else {
+      outage.from == second
+        and not protection.is_lit(outage.street)
+        and not is_logged_as_dark(old outages, outage.street)
+    }
+  }
 
   for street in Street.all {
     open = outages.find_where(outage => outage.street == street and outage.until is none)

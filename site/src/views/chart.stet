@@ -42,7 +42,7 @@ pub view Chart(grid: Grid, shows_trace: Bool) {
         }
         <path class="piano" d="M 0 0 H {evenings.seconds_long}"/>
         <path class="first-cut" d="M 0 {depth(@first_cut)} H {evenings.seconds_long}"/>
-        if shows_trace { <polyline class="trace" points={points(grid.trace)}/> }
+        if shows_trace { <polyline class="trace" points={points(grid)}/> }
       </svg>
       for level in labeled_levels(@reach) {
         <span class="level" style.top="{50 + depth(level) * 50 / @reach}%">
@@ -97,8 +97,12 @@ fn labeled_levels(reach: Int) -> [Int; 3] {
   [nominal + apart, nominal, nominal - apart]
 }
 
-fn points(trace: [Int]) -> Text {
+// The line ends at this moment's frequency, which the trace hasn't got yet.
+fn points(grid: Grid) -> Text {
   var text = ""
-  for second in 0..trace.size by seconds_per_point { text.add("{second},{depth(trace[second])} ") }
-  text
+  for second in 0..grid.second() by seconds_per_point {
+    text.add("{second},{depth(grid.trace[second])} ")
+  }
+
+  text + "{grid.second()},{depth(grid.frequency)} "
 }

@@ -29,7 +29,7 @@ test "an evening with nobody at the controls" {
     "Quarry Road, 7:54 to 8:00",
   ]
   expect tab.count(css(".outage")) == 7 and tab.count(css(".outage[x='979'][width='566']")) == 1
-  expect (tab.attribute(css(".trace"), "points") else "").ends_with(" 3595,104 ")
+  expect (tab.attribute(css(".trace"), "points") else "").ends_with(" 3595,104 3600,68 ")
 
   // The clock stands at 52.44 seconds past the minute.
   expect tab.attribute(css(".second-hand"), "transform") == "rotate(314.6)"
