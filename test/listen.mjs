@@ -111,28 +111,54 @@ async function pauseWithCapsLock(page) {
   await expectSound(page, "a capital P carries on", heard => heard.hasNote(100, 0.015))
 }
 
+async function expectWarning(page, isShown) {
+  const wanted = isShown ? "This browser wouldn't make the sound. You can still play by the meters." : ""
+  await eventually(`the page's warning is "${wanted}"`, async () => wanted === await page.run(() =>
+    [...document.querySelectorAll("[role=alert]")].map(alert => alert.textContent).join("")))
+}
+
+// This runs in the page. A browser may refuse the sound for a while, as during a phone call.
+function refuseWhileBusy() {
+  window.isBusy = true
+  const resume = AudioContext.prototype.resume
+  AudioContext.prototype.resume = async function () {
+    if (!window.isBusy) return resume.call(this)
+    await this.suspend()
+    throw new DOMException("The loudspeaker is busy", "InvalidStateError")
+  }
+}
+
+async function hearAgainAfterARefusal(page) {
+  await click(page, "Play with the meters")
+  await expectWarning(page, true)
+  await page.run(() => { window.isBusy = false })
+  await click(page, "Pause")
+  await click(page, "Carry on")
+  await expectSound(page, "the sound is back", heard => heard.hasNote(100, 0.015))
+  await expectWarning(page, false)
+}
+
 // These run in the page. The second is how a browser treats a site that has no https.
 function withNoWebAudio() { delete window.AudioContext }
 function withNoAudioThread() { delete BaseAudioContext.prototype.audioWorklet }
 
 async function playByTheMeters(page) {
   await click(page, "Play with the meters")
-  await eventually("the page says that it has no sound", () => page.run(() =>
-    [...document.querySelectorAll("[role=alert]")].map(alert => alert.textContent).join("")
-      === "This browser wouldn't make the sound. You can still play by the meters."))
+  await expectWarning(page, true)
   await driveTheMains(page, 100, mains => mains > 50.5)
 }
 
 await withSite(process.env.SITE, async open => {
-  for (const [setup, play] of [
-    [tapTheLoudspeakers, hearTheSamples],
-    [tapTheLoudspeakers, hearAnEvening],
-    [tapTheLoudspeakers, pauseWithCapsLock],
-    [withNoWebAudio, playByTheMeters],
-    [withNoAudioThread, playByTheMeters],
+  for (const [play, ...setups] of [
+    [hearTheSamples, tapTheLoudspeakers],
+    [hearAnEvening, tapTheLoudspeakers],
+    [pauseWithCapsLock, tapTheLoudspeakers],
+    [hearAgainAfterARefusal, tapTheLoudspeakers, refuseWhileBusy],
+    [playByTheMeters, withNoWebAudio],
+    [playByTheMeters, withNoAudioThread],
   ]) {
-    console.log(`${play.name}, ${setup.name}`)
-    const page = await open(holdTheIsland, setup)
+    console.log([play, ...setups].map(it => it.name).join(", "))
+    const page = await open(holdTheIsland, ...setups)
     await play(page)
     await page.close()
   }
