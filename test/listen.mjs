@@ -112,7 +112,8 @@ async function pauseWithCapsLock(page) {
 }
 
 async function expectWarning(page, isShown) {
-  const wanted = isShown ? "This browser wouldn't make the sound. You can still play by the meters." : ""
+  const warning = "This browser wouldn't make the sound. You can still play by the meters."
+  const wanted = isShown ? warning : ""
   await eventually(`the page's warning is "${wanted}"`, async () => wanted === await page.run(() =>
     [...document.querySelectorAll("[role=alert]")].map(alert => alert.textContent).join("")))
 }
@@ -128,14 +129,18 @@ function refuseWhileBusy() {
   }
 }
 
+// Each of the browser's two answers follows each, and the warning shows just when there's no sound.
 async function hearAgainAfterARefusal(page) {
   await click(page, "Play with the meters")
   await expectWarning(page, true)
-  await page.run(() => { window.isBusy = false })
-  await click(page, "Pause")
-  await click(page, "Carry on")
-  await expectSound(page, "the sound is back", heard => heard.hasNote(100, 0.015))
-  await expectWarning(page, false)
+  for (const isBusy of [true, false, false, true, false]) {
+    await page.run(it => { window.isBusy = it }, isBusy)
+    await click(page, "Pause")
+    await click(page, "Carry on")
+    if (isBusy) await eventually("the sound has stopped", async () => !(await listen(page)).length)
+    else await expectSound(page, "the sound is back", heard => heard.hasNote(100, 0.015))
+    await expectWarning(page, isBusy)
+  }
 }
 
 // These run in the page. The second is how a browser treats a site that has no https.
@@ -145,7 +150,10 @@ function withNoAudioThread() { delete BaseAudioContext.prototype.audioWorklet }
 async function playByTheMeters(page) {
   await click(page, "Play with the meters")
   await expectWarning(page, true)
+  await click(page, "Pause")
+  await click(page, "Carry on")
   await driveTheMains(page, 100, mains => mains > 50.5)
+  await expectWarning(page, true)
 }
 
 await withSite(process.env.SITE, async open => {
