@@ -7,7 +7,11 @@ import ./speaker { Loudspeaker }
 
 var audio: AudioContext? = none
 var wanted = (Scene {}, false)
-pub var has_failed = false
+
+// A browser that can't run the synthesizer never will, but one that refuses may relent.
+var is_unsupported = false
+var is_refused = false
+pub live has_failed = @is_unsupported or @is_refused
 
 pub data WebAudio {}
 
@@ -24,11 +28,16 @@ action wake() {
 
   if @audio is none and window.supports("AudioContext") { @audio = AudioContext() }
   context = @audio else {
-    @has_failed = true
+    @is_unsupported = true
     return
   }
 
-  await context.resume() catch _ { @has_failed = true }
+  await context.resume() catch _ {
+    @is_refused = true
+    return
+  }
+
+  @is_refused = false
 }
 
 task run_the_synth {
@@ -37,7 +46,7 @@ task run_the_synth {
   context = @audio else return
   rate = context.sample_rate
   var (node, kept) = await sound.keep(context, () => Synth(rate), Synth.fill, channels: 2) else {
-    @has_failed = true
+    @is_unsupported = true
     return
   }
 
