@@ -1,5 +1,5 @@
 import test_tabs { css, wait }
-import ../playing { Silence, begin_monday, text_at }
+import ../playing { Silence, begin_monday, pass_minutes, text_at }
 import ../speaker { Loudspeaker }
 
 with test_tabs, Loudspeaker = Silence {}
@@ -20,4 +20,14 @@ test "the streets go off just as the notice says" {
 
   expect tab.count(css(".posted .cut")) == 5
   expect text_at(tab, ".heaters strong, .heaters .state") == "0 kW | Manse Brae is cut off"
+}
+
+test "a dark street's figure stays on the notice, on a small phone" {
+  set_time_limit(120s)
+  tab = begin_monday()
+  tab.resize(320, 640)
+  tab.type("Water gate", "0")
+  pass_minutes(10)
+  expect tab.count(css(".posted .cut")) == 5
+  expect not tab.overflows_horizontally(css("html, .posted"))
 }
