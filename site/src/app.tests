@@ -1,4 +1,4 @@
-import test_tabs { css }
+import test_tabs { BrowserTab, css }
 import ./playing { Silence, begin_monday, open_the_page, pass_minutes, text_at }
 import ./sound/scene { Scene }
 
@@ -92,4 +92,27 @@ test "the island and the controls are in sight together, on a phone or a small l
   controls = tab.bounding_box(css(".controls"))
   expect tab.bounding_box(css(".island")).y >= 0.0 and controls.y + controls.height <= F64(height)
   expect not tab.overflows_horizontally(css("html"))
+}
+
+test "nothing spills out of its panel or off the page, from the welcome to a report of blackouts" {
+  set_time_limit(240s)
+  tab = open_the_page()
+  tab.click(css(".evening b", text: "Wednesday"))
+  expect widths_that_spill(tab) == []
+  tab.click("Play with the meters")
+  tab.type("Water gate", "0")
+  for minutes in [0, 10, 50] {
+    pass_minutes(minutes)
+    expect widths_that_spill(tab) == []
+  }
+
+  expect tab.is_visible("The pianist would like a word.")
+}
+
+// These are the narrowest windows of each layout.
+fn widths_that_spill(tab: BrowserTab) -> List<Int> {
+  [320, 705, 1121].filter(width => {
+    tab.resize(width, 700)
+    tab.overflows_horizontally(css("html, .masthead, .panel"))
+  })
 }
