@@ -1,18 +1,9 @@
 #!/usr/bin/env node
 // Plays the built site in Chromium, and measures the sound that reaches the loudspeakers. A page
 // test can't hear the audio thread, so this is what checks web_audio.stet.
-import { setTimeout as sleep } from "node:timers/promises"
 import { withSite } from "./support/chromium.mjs"
 import { listen, tapTheLoudspeakers } from "./support/ear.mjs"
-
-// Sound runs in real time, so each check waits for what it expects, and not for a fixed while.
-async function eventually(what, isSo) {
-  const deadline = Date.now() + 60_000
-  while (!(await isSo())) {
-    if (Date.now() > deadline) throw new Error(`Gave up waiting until ${what}`)
-    await sleep(50)
-  }
-}
+import { click, eventually, holdTheIsland } from "./support/playing.mjs"
 
 async function expectSound(page, what, isRight) {
   await eventually(what, async () => {
@@ -30,29 +21,6 @@ async function expectRehearsalAt(page, mains) {
   await expectSound(page, `the hum follows ${mains} Hz`, heard => heard.hasNote(2 * mains, 0.015))
   await expectSound(page, `the choir follows ${mains} Hz`, heard => heard.strength(8 * mains) > 0.025)
   await expectSound(page, `the piano ignores ${mains} Hz`, heard => heard.hasNote(400, 0.015))
-}
-
-function click(page, label) {
-  return eventually(`there's a button for "${label}"`, () => page.run(wanted => {
-    const button = [...document.querySelectorAll("button")]
-      .find(it => (it.ariaLabel ?? it.textContent) === wanted)
-    button?.click()
-    return button !== undefined
-  }, label, { userGesture: true }))
-}
-
-// This runs in the page. The frames' time moves only while the script lets it, so the island holds
-// still to be listened to, and the music runs on.
-function holdTheIsland() {
-  const request = window.requestAnimationFrame.bind(window)
-  let now = 0
-  window.requestAnimationFrame = callback => request(() => callback(now))
-  window.passFrames = async count => {
-    for (let frame = 0; frame < count + 2; frame++) {
-      if (frame < count) now += 250
-      await new Promise(request)
-    }
-  }
 }
 
 // Sets the gate, and plays until the meter's reading will do. Returns that reading.

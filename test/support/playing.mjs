@@ -1,0 +1,34 @@
+// What the scripts share for playing the page.
+import { setTimeout as sleep } from "node:timers/promises"
+
+// The browser runs in real time, so each check waits for what it expects, and not for a fixed while.
+export async function eventually(what, isSo) {
+  const deadline = Date.now() + 60_000
+  while (!(await isSo())) {
+    if (Date.now() > deadline) throw new Error(`Gave up waiting until ${what}`)
+    await sleep(50)
+  }
+}
+
+export function click(page, label) {
+  return eventually(`there's a button for "${label}"`, () => page.run(wanted => {
+    const button = [...document.querySelectorAll("button")]
+      .find(it => (it.ariaLabel ?? it.textContent) === wanted)
+    button?.click()
+    return button !== undefined
+  }, label, { userGesture: true }))
+}
+
+// This runs in the page. The frames' time moves only while the script lets it, so the island holds
+// still to be listened to, and the music runs on.
+export function holdTheIsland() {
+  const request = window.requestAnimationFrame.bind(window)
+  let now = 0
+  window.requestAnimationFrame = callback => request(() => callback(now))
+  window.passFrames = async count => {
+    for (let frame = 0; frame < count + 2; frame++) {
+      if (frame < count) now += 250
+      await new Promise(request)
+    }
+  }
+}
