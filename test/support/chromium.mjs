@@ -9,20 +9,42 @@ import { extname, join } from "node:path"
 const contentTypes = { ".html": "text/html", ".js": "text/javascript", ".css": "text/css" }
 const longestRunMs = 300_000
 
-// Calls `work` with a function that opens the page afresh, and tidies up however that ends.
+// Calls `work` with a function that opens the page afresh, and one that kills the browser and starts
+// it again. It tidies up however that ends.
 export async function withSite(folder, work) {
   const server = await serve(folder)
+  const url = `http://127.0.0.1:${server.address().port}/`
   const profile = await mkdtemp(join(tmpdir(), "island-hum-"))
-  const chromium = launch(profile)
-  const exited = once(chromium, "exit")
-  const send = connect(chromium, exited)
+  let browser = start(profile)
+  async function crash() {
+    await browser.kill()
+    browser = start(profile)
+  }
+
   try {
-    await work((...setups) => openPage(send, `http://127.0.0.1:${server.address().port}/`, setups))
+    await work((...setups) => openPage(browser.send, url, setups), crash)
   } finally {
-    chromium.kill()
-    await exited
+    await browser.stop()
     server.close()
     await rm(profile, { recursive: true, force: true, maxRetries: 10 })
+  }
+}
+
+function start(profile) {
+  const chromium = launch(profile)
+  const exited = once(chromium, "exit")
+  return {
+    send: connect(chromium, exited),
+    async stop() {
+      chromium.kill()
+      await exited
+    },
+
+    // This takes its whole process group, since a helper that was left could still save things.
+    async kill() {
+      process.kill(-chromium.pid, "SIGKILL")
+      await exited
+    },
   }
 }
 
@@ -54,7 +76,7 @@ function launch(profile) {
   ]
   if (STET_NO_BROWSER_SANDBOX === "1") flags.push("--no-sandbox")
   const stdio = ["ignore", "ignore", "ignore", "pipe", "pipe"]
-  return spawn(program, flags, { stdio, timeout: longestRunMs })
+  return spawn(program, flags, { stdio, detached: true, timeout: longestRunMs })
 }
 
 // Each message is JSON, and ends with a zero byte.
