@@ -20,7 +20,10 @@ pub var island = Grid(:monday)
 pub var is_covered = false
 pub var has_looked = false
 
-pub live saved = storage.slot("logbook", Logbook {})
+// The :unsent area is the one that outlasts a crash. Earlier versions of the page used the plain
+// one, so the logbook starts from what they left there.
+live earlier = storage.slot("logbook", Logbook {})
+pub live saved = storage.slot("logbook", @earlier.value, area: :unsent)
 
 pub fn choose(evening: Evening) {
   @island = Grid(evening)
