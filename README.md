@@ -7,10 +7,21 @@ It's written in Stet, whose pages are experimental.
     stet run --watch       # serves it at http://127.0.0.1:8080
     stet prove             # proves the claims
     stet test              # needs Node 22.15 or later, and Chromium
-    stet test --scripts    # also listens to the built site, for half a minute
+    stet test --scripts    # also listens to the built site and crashes its browser, in a minute
     stet release           # writes the site to site/dist
 
 The sound needs https or a local address. Without it, the page says so, and can be played by its meters.
+
+## Questions for the owner
+
+The brief doesn't settle these, so each is as it was first built.
+
+1. **Should the baths get just the heat that the heaters really draw?** Heat is counted at the heaters' 50 Hz rating, and their panel shows that rating. It says 18 kW while they draw 15.6 kW at 46.5 Hz, or 25.9 kW at 60 Hz. A Monday with the gate left at 44% counts 17.7 kWh of heat for 16.6 drawn. Counting the real draw would put the baths behind whenever the mains are flat, and showing it would hint at the pitch to someone who's playing by ear.
+2. **Should the diesel burn fuel as it runs down?** Once it's stopped, or its tank is empty, it gives power for up to 200 more seconds. That's 1.1 kWh, which is less than its warm-up burned. It could burn fuel until it has shed its load, and drop out at once when it's dry. The tests' three-star evenings still win that way.
+3. **Should heat that's owed at eight o'clock cost anything?** The heaters can be postponed for the last eight minutes, and never catch up. The report could show the cold baths, or take a star.
+4. **Should the tea towel hide the town clock's error too?** It shows to a fiftieth of a second, so its drift tells a player who's "all by ear" whether the mains are flat or sharp.
+5. **Should Saturday's three stars be within reach by ear?** The tests' keeper wins them only when it can see the demand. By ear, the best of 72 plans won two.
+6. **Should an unfinished evening outlast a reload?** It's lost without a warning, as is a report once it's left. The page could ask first, or save them.
 
 ## Playing
 
@@ -20,9 +31,9 @@ Choose one of three evenings. Each runs from seven to eight o'clock, which takes
 - **The diesel** (D) gives 40 kW, but needs four of the island's minutes to warm up, and over three more to take the load.
 - **The heaters** (H) can wait for up to eight minutes, and take half as much again until they've caught up.
 - **The tea towel** (T) hides the meters and the trace. An evening counts as played by ear if it's never lifted.
-- P pauses, as does leaving the tab, and M mutes.
+- P pauses, as does leaving the tab, and M mutes on any screen.
 
-The evening ends with its pitch trace and the town clock's error. There's a star for keeping within half a hertz of 50 for 80% of the hour, one for cutting off no street, and one for a clock within five seconds. A slow clock can be won back by running a little sharp. The browser keeps each evening's best result, but not an evening that's under way.
+The evening ends with its pitch trace and the town clock's error. There's a star for keeping within half a hertz of 50 for 80% of the hour, one for cutting off no street, and one for a clock within five seconds. A slow clock can be won back by running a little sharp. The browser keeps each evening's best result, even through a crash, but not an evening that's under way.
 
 ## The rules that it keeps
 
@@ -30,29 +41,30 @@ These are proved, for every second of every evening, whatever the player does. T
 
 - **The frequency rises just when supply exceeds demand, and falls just when it's short,** except that it can't pass 0 or 60 Hz.
 - **Protection cuts off streets in the posted order.** A street is cut off just when the frequency drops under its posted figure, and is never dark while one before it is lit. None is cut off while supply meets demand, or put back under 49.5 Hz.
-- **The town clock advances by exactly the cycles generated,** to the millionth of a cycle. Its error is a fiftieth of a second for each whole cycle too many or too few.
+- **The town clock advances by exactly the cycles generated,** to the millionth of a cycle. It shows only finished cycles, and its error is a fiftieth of a second for each of those too many or too few.
 - **A dark street draws nothing.** The demand is the powerhouse's, and that of the lamps, heaters and appliances in each lit street. A cut takes at least 5 kW off the load, as rated at 50 Hz.
 - **Streets come back.** Each unbroken minute at 49.5 Hz or more brings back the last one out, and nothing else does.
 - **No order makes water, fuel or heat.** Each works its own control, and no other.
 - **Each second uses what it should.** The pond gains the stream's water and loses the turbine's, and spills only when it's full. The diesel burns fuel just when it's on, is never on without any, and takes up its load only after four minutes of warming. The supply never adds up to more than the pond, the stream and the fuel had in them.
-- **Heat that's postponed or cut off is owed in full,** and is paid back only by what the heaters add to the load. They're never postponed once the water is cold.
+- **Heat that's postponed or cut off is owed in full,** and is paid back only by what the heaters add to the load, as rated at 50 Hz. They're never postponed once the water is cold.
+- **The log of cuts bears the relays out.** Every dark street is in it, and each cut in it began under that street's posted figure. The lowest and highest pitch that are given to the report are the evening's own, up to and including eight o'clock.
 - **No order and no second makes the grid panic.**
 
 Beyond the grid, it's proved that:
 
-- Until the evening ends, the scene that's made for the synthesizer has the grid's pitch, the same speed for a running diesel, and light in the hall just when Hall Square has it.
-- Each of the three goals is met just when the evening's trace, log of cuts and clock say so, and that log is empty just when no street has been dark.
-- The logbook keeps at least the stars that were just won, under their own evening, and never loses one.
+- Until the evening ends, the scene that's made for the synthesizer has the grid's pitch, the same speed for a running diesel, and light in the hall just when Hall Square has it. A diesel that's giving a share of its full power has at least that share of the mains' speed. The scene's kettles, saws and breakers are only tested.
+- Each of the three goals is met just when the evening's trace, log of cuts and clock say so, and that log is empty just when no street has been dark. The clock is judged by what it shows, so one that's under a cycle more than five seconds fast still wins.
+- The logbook keeps at least the stars that were just won, under their own evening, and never loses one. Which of two results with equal stars it keeps is only tested.
 
 The proofs stop at those values. They take the tables as given: the posted figures, each lamp's and appliance's watts, and each evening's happenings, pond and fuel. Outside the grid's orders, seconds and demand, they're about calls that return, and don't rule out a panic. That the page runs no second after eight o'clock, and that a saved result is in range, are checked at run time.
 
 The rest is only tested:
 
-- **The synthesizer,** by measuring its samples. The hum, the saws and each section of the choir go flat and sharp with the mains, the diesel fires as fast as it turns, and the piano holds.
-- **What reaches the loudspeakers.** [test/listen.mjs](test/listen.mjs) plays the built site in Chromium, and listens to both channels. The hum and the choir follow the meter while the piano holds, and a mute or a pause is silent. It also sees that a browser with no sound is told so.
+- **The synthesizer,** by measuring its samples. The hum, the saws and each section of the choir go flat and sharp with the mains, the diesel fires as fast as it turns, and the piano holds. The hum and the saws fade on the note that they had.
+- **What reaches the loudspeakers.** [test/listen.mjs](test/listen.mjs) plays the built site in Chromium, and listens to both channels. The hum and the choir follow the meter while the piano holds, and a mute or a pause is silent. It also sees that the page warns of having no sound just when it has none.
 - **The pace.** The page runs twenty of the grid's seconds in each real one, at 4 to 144 frames a second, and doesn't charge for a stall.
-- The figures in the tables, how far a surplus moves the frequency, and the entries in the log of cuts.
-- Counting the stars, that all three can be won on each evening, and saving a result, even from two tabs at once.
+- The figures in the tables, how far a surplus moves the frequency, and just when each cut in the log began and ended.
+- Counting the stars, that all three can be won on each evening, and saving a result, even from two tabs at once or [just before a crash](test/crash.mjs). A real browser has no lock on its storage, so of two results that are saved within a few milliseconds, one may still be lost.
 - The controls, the keys, and the figures and drawings on the page.
 
 It has been tried only in Chromium, and its sound has been measured but not yet judged by a listener.
@@ -61,8 +73,8 @@ It has been tried only in Chromium, and its sound has been measured but not yet 
 
 - The mains are at 50 Hz, so the hum is at 100 Hz. That's a slightly sharp G, and the piano is tuned to it.
 - Demand is what the island really draws, which falls with the square of the frequency. So a small shortfall settles at a lower pitch.
-- Heat is counted at the heaters' rating at 50 Hz, so slow mains don't put the baths behind.
-- A stopped diesel sheds its load over as much as 200 seconds, and burns no fuel while it does. Its warm-up has already paid for that.
+- A diesel that's started again as it runs down goes on shedding its load, and needs its whole warm-up.
+- A street that's cut off on the stroke of eight counts as a cut.
 - A gap of over a quarter of a second between frames is a stall, and the island moves on by only that quarter.
 - Streets come back by themselves, in the reverse order.
 - The town clock shares the powerhouse's line, which is never cut, so it counts every cycle.
@@ -71,6 +83,6 @@ It has been tried only in Chromium, and its sound has been measured but not yet 
 
 ## The code
 
-In site/src, rules/ has the grid, sound/ has the synthesizer, and views/ has what's drawn. The first two have no vars or views. game.stet has the state, and speaker.stet and web_audio.stet carry it to the audio thread. test/ has the script that listens to the built site.
+In site/src, rules/ has the grid, sound/ has the synthesizer, and views/ has what's drawn. The first two have no vars or views. game.stet has the state, and speaker.stet and web_audio.stet carry it to the audio thread. test/ has the scripts that play the built site.
 
 The page uses Stet's look, icons, dialog and shortcuts. It leaves out data_table, because the posted order and the log of cuts are short lists whose order is their meaning. It leaves out toasts, which would cover the controls during play, and tabs, since the evenings are a choice for the buttons below them. The keys are printed by their controls, so there are no tooltips.

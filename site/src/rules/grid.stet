@@ -253,8 +253,8 @@ pub fn Grid.run_for_a_second(edit self) {
   // No power comes from nowhere, even while a stopped diesel runs down.
   claim @joules_left() <= old @joules_left() + 30_000 - old @supply()
 
-  // Heat that's postponed or cut off is owed in full, and only what the heaters draw pays it back.
-  // They come back on by themselves just when they're eight minutes behind.
+  // Heat that's postponed or cut off is owed in full, and only the heaters pay it back, at their
+  // 50 Hz rating. They come back on by themselves just when they're eight minutes behind.
   claim @heaters.owed_joules == old @heaters.owed_joules + 18_000 - old @heater_watts()
   claim @heaters.is_postponed == (old @heaters.is_postponed and @heaters.owed_joules < 18_000 * 480)
 

@@ -1,4 +1,4 @@
-// The island's hot water heaters. Their work can be put off, but it all has to be done in the end.
+// The island's hot water heaters. Their work can be put off, and is then owed.
 
 pub const usual_watts = 18_000
 pub const catch_up_watts = 9000

@@ -24,7 +24,8 @@ pub data Verdict { in_tune_percent: Int, outage_count: Int, clock_error_ms: Int 
 
 // Judges as much of the evening as has been played.
 pub fn Verdict.of(grid: Grid) -> Verdict {
-  // Each star is won by just the evenings that earn it, and no rounding tips the balance.
+  // Each star is won by just the evenings that earn it. The share in tune is judged exactly, and
+  // the clock by what it shows, which leaves out a cycle that isn't finished.
   spec seconds_in_tune = grid.trace.count(frequency => 49_500_000 <= frequency <= 50_500_000)
   claim result.meets(:choir) == (seconds_in_tune * 100 >= grid.trace.size * 80)
   claim result.meets(:lights) == grid.outages.is_empty()
