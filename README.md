@@ -12,17 +12,6 @@ It's written in Stet, whose pages are experimental.
 
 The sound needs https or a local address. Without it, the page says so, and can be played by its meters.
 
-## Questions for the owner
-
-The brief doesn't settle these, so each is as it was first built.
-
-1. **Should the baths get just the heat that the heaters really draw?** Heat is counted at the heaters' 50 Hz rating, and their panel shows that rating. It says 18 kW while they draw 15.6 kW at 46.5 Hz, or 25.9 kW at 60 Hz. A Monday with the gate left at 44% counts 17.7 kWh of heat for 16.6 drawn. Counting the real draw would put the baths behind whenever the mains are flat, and showing it would hint at the pitch to someone who's playing by ear.
-2. **Should the diesel burn fuel as it runs down?** Once it's stopped, or its tank is empty, it gives power for up to 200 more seconds. That's 1.1 kWh, which is less than its warm-up burned. It could burn fuel until it has shed its load, and drop out at once when it's dry. The tests' three-star evenings still win that way.
-3. **Should heat that's owed at eight o'clock cost anything?** The heaters can be postponed for the last eight minutes, and never catch up. The report could show the cold baths, or take a star.
-4. **Should the tea towel hide the town clock's error too?** It shows to a fiftieth of a second, so its drift tells a player who's "all by ear" whether the mains are flat or sharp.
-5. **Should Saturday's three stars be within reach by ear?** The tests' keeper wins them only when it can see the demand. By ear, the best of 72 plans won two.
-6. **Should an unfinished evening outlast a reload?** It's lost without a warning, as is a report once it's left. The page could ask first, or save them.
-
 ## Playing
 
 Choose one of three evenings. Each runs from seven to eight o'clock, which takes three minutes. The paper strip shows the kettles and saws that are expected, though a few come unannounced.
@@ -33,7 +22,7 @@ Choose one of three evenings. Each runs from seven to eight o'clock, which takes
 - **The tea towel** (T) hides the meters and the trace. An evening counts as played by ear if it's never lifted.
 - P pauses, as does leaving the tab, and M mutes on any screen.
 
-The evening ends with its pitch trace and the town clock's error. There's a star for keeping within half a hertz of 50 for 80% of the hour, one for cutting off no street, and one for a clock within five seconds. A slow clock can be won back by running a little sharp. The browser keeps each evening's best result, even through a crash, but not an evening that's under way.
+The evening ends with its pitch trace and the town clock's error. There's a star for keeping within half a hertz of 50 for 80% of the hour, one for cutting off no street, and one for a clock within five seconds. A slow clock can be won back by running a little sharp. The browser keeps each evening's best result, even through a crash. An evening that's under way, or a report, doesn't outlast a reload.
 
 ## The rules that it keeps
 
@@ -64,7 +53,7 @@ The rest is only tested:
 - **What reaches the loudspeakers.** [test/listen.mjs](test/listen.mjs) plays the built site in Chromium, and listens to both channels. The hum and the choir follow the meter while the piano holds, and a mute or a pause is silent. It also sees that the page warns of having no sound just when it has none.
 - **The pace.** The page runs twenty of the grid's seconds in each real one, at 4 to 144 frames a second, and doesn't charge for a stall.
 - The figures in the tables, how far a surplus moves the frequency, and just when each cut in the log began and ended.
-- Counting the stars, that all three can be won on each evening, and saving a result, even from two tabs at once or [just before a crash](test/crash.mjs). A real browser has no lock on its storage, so of two results that are saved within a few milliseconds, one may still be lost.
+- Counting the stars, that all three can be won on each evening, and saving a result, even from two tabs or [just before a crash](test/crash.mjs).
 - The controls, the keys, and the figures and drawings on the page.
 
 It has been tried only in Chromium, and its sound has been measured but not yet judged by a listener.
@@ -73,7 +62,11 @@ It has been tried only in Chromium, and its sound has been measured but not yet 
 
 - The mains are at 50 Hz, so the hum is at 100 Hz. That's a slightly sharp G, and the piano is tuned to it.
 - Demand is what the island really draws, which falls with the square of the frequency. So a small shortfall settles at a lower pitch.
-- A diesel that's started again as it runs down goes on shedding its load, and needs its whole warm-up.
+- Heat is counted, and shown, at the heaters' 50 Hz rating, whatever they really draw.
+- Heat that's owed at eight o'clock costs nothing.
+- A diesel burns no fuel as it runs down. One that's started again meanwhile goes on shedding its load, and needs its whole warm-up.
+- Saturday is meant to be hard, and its three stars needn't be within reach by ear. The kettles and saws are drawn over their streets, towel or no towel.
+- Two tabs that save in the same instant may lose a result, since a browser has no lock on its storage.
 - A street that's cut off on the stroke of eight counts as a cut.
 - A gap of over a quarter of a second between frames is a stall, and the island moves on by only that quarter.
 - Streets come back by themselves, in the reverse order.
