@@ -24,6 +24,12 @@ pub fn begin_monday() -> BrowserTab {
   tab
 }
 
+pub fn begin_monday_by_ear() -> BrowserTab {
+  tab = open_the_page()
+  tab.click("Play by ear")
+  tab
+}
+
 pub fn pass_minutes(minutes: Int) { wait(3s * minutes) }
 
 pub fn text_at(tab: BrowserTab, selector: Str) -> Text { tab.texts(css(selector)).join(" | ") }

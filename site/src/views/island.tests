@@ -1,5 +1,5 @@
-import test_tabs { css }
-import ../playing { Silence, begin_monday, pass_minutes, text_at }
+import test_tabs { BrowserTab, css, open_tab, wait }
+import ../playing { Silence, begin_monday, begin_monday_by_ear, pass_minutes, text_at }
 import ../speaker { Loudspeaker }
 
 with test_tabs, Loudspeaker = Silence {}
@@ -41,4 +41,61 @@ test "a saw shows until its street is cut off" {
   tab.type("Water gate", "0")
   pass_minutes(2)
   expect tab.count(css(".saw")) == 0
+}
+
+fn caption(tab: BrowserTab) -> Text { text_at(tab, ".island figcaption") }
+
+test "by ear, the clock's reading changes just as each ten-minute mark is reached" {
+  set_time_limit(120s)
+  tab = open_tab("/")
+  tab.set_frame_rate(20)
+  tab.click("Play by ear")
+
+  // Each frame is now one of the island's seconds.
+  for (last_minute, reading) in [
+    ("7:09", "At 7:00 the town clock was dead right"),
+    ("7:19", "At 7:10 the town clock was 7.30 s slow"),
+  ] {
+    for second in 0..600 {
+      expect caption(tab) == reading
+      if second == 599 { expect text_at(tab, "time") == last_minute }
+      wait(50ms)
+    }
+  }
+
+  expect text_at(tab, "time") == "7:20"
+  expect caption(tab) == "At 7:20 the town clock was 25.94 s slow"
+}
+
+test "the reading is of the last mark though the towel was up then, and holds through a pause" {
+  tab = begin_monday()
+  pass_minutes(15)
+  expect caption(tab) == "The town clock is 14.28 s slow"
+  tab.click("Cover the meters")
+  expect caption(tab) == "At 7:10 the town clock was 7.30 s slow"
+  tab.click("Pause")
+  expect caption(tab) == "At 7:10 the town clock was 7.30 s slow"
+  tab.click("Carry on")
+  tab.click("Lift the tea towel")
+  expect caption(tab) == "The town clock is 14.28 s slow"
+}
+
+test "by ear, a little too much water reads fast" {
+  tab = begin_monday_by_ear()
+  tab.type("Water gate", "62")
+  pass_minutes(15)
+  expect caption(tab) == "At 7:10 the town clock was 6.48 s fast"
+}
+
+test "the last reading is at 7:50, and the next evening starts afresh" {
+  set_time_limit(120s)
+  tab = begin_monday_by_ear()
+  pass_minutes(59)
+  expect caption(tab) == "At 7:50 the town clock was 56.54 s slow"
+  pass_minutes(1)
+  expect caption(tab) == "The town clock is 67.56 s slow" and tab.is_visible("All by ear")
+  tab.click("Play Monday again")
+  expect caption(tab) == "The town clock is dead right"
+  tab.click("Play by ear")
+  expect caption(tab) == "At 7:00 the town clock was dead right"
 }
