@@ -3,7 +3,7 @@
 // test can't hear the audio thread, so this is what checks web_audio.stet.
 import { withSite } from "./support/chromium.mjs"
 import { listen, tapTheLoudspeakers } from "./support/ear.mjs"
-import { click, eventually, holdTheIsland } from "./support/playing.mjs"
+import { click, eventually, holdTheIsland, setGate } from "./support/playing.mjs"
 
 async function expectSound(page, what, isRight) {
   await eventually(what, async () => {
@@ -25,11 +25,7 @@ async function expectRehearsalAt(page, mains) {
 
 // Sets the gate, and plays until the meter's reading will do. Returns that reading.
 async function driveTheMains(page, gate, willDo) {
-  await page.run(percent => {
-    const slider = document.querySelector("[aria-label='Water gate']")
-    slider.value = percent
-    slider.dispatchEvent(new Event("input", { bubbles: true }))
-  }, gate)
+  await setGate(page, gate)
 
   let mains
   await eventually(`the gate at ${gate}% has moved the meter`, async () => {

@@ -1,6 +1,8 @@
 import test_tabs { TabStorageArea, css, wait }
 import ./playing { Silence, begin_monday, open_the_page, pass_minutes, text_at }
+import ./sound/scene { Scene }
 import ./speaker { Loudspeaker }
+import ./views/words
 
 with test_tabs, Loudspeaker = Silence {}
 
@@ -36,6 +38,55 @@ test "a look at the meters isn't held against the next evening" {
   tab.click("Play by ear")
   pass_minutes(60)
   expect tab.is_visible("All by ear")
+}
+
+// A turn is taken every five minutes.
+data Turn { order: Order, moves_towel: Bool }
+
+test "the towel holds the clock's figure at the last mark, and changes nothing about the evening" (
+  evening: Evening,
+  is_by_ear: Bool,
+  turns: [Turn; 12],
+) {
+  set_time_limit(240s)
+  tab = open_the_page()
+  tab.click(css(".evening b", text: evening.day))
+  tab.click(if is_by_ear { "Play by ear" } else { "Play with the meters" })
+
+  // This grid gets the same orders, and knows nothing of the towel.
+  var grid = Grid(evening), is_down = is_by_ear, noted = ""
+  for minute in 0..60 {
+    if minute % 5 == 0 {
+      turn = turns[minute / 5]
+      grid.obey(turn.order)
+      match turn.order {
+        :set_gate(percent) => tab.type("Water gate", "{percent}")
+        :switch_diesel => tab.press("d")
+        :switch_heaters => tab.press("h")
+      }
+
+      if turn.moves_towel {
+        tab.press("t")
+        is_down = not is_down
+      }
+    }
+
+    error = words.clock_error(grid.clock_error_ms())
+    if minute % 10 == 0 {
+      noted = "At 7:{minute.zero_pad(2)} the town clock was {error}"
+    }
+
+    expect text_at(tab, ".island figcaption")
+      == if is_down { noted } else { "The town clock is {error}" }
+
+    pass_minutes(1)
+    for _ in 0..60 { grid.run_for_a_second() }
+    expect Loudspeaker.play.calls.last()?.args.scene == Scene.of(grid)
+  }
+
+  expect tab.has_text(css(".clock"), "You generated {grid.clock.cycles().with_commas()} cycles")
+  expect tab.count(css(".finding li")) == grid.outages.size
+  expect tab.count(css(".met")) == Verdict.of(grid).stars()
 }
 
 test "two tabs that finish at the same moment both keep their results" {

@@ -19,6 +19,14 @@ export function click(page, label) {
   }, label, { userGesture: true }))
 }
 
+export function setGate(page, gate) {
+  return page.run(percent => {
+    const slider = document.querySelector("[aria-label='Water gate']")
+    slider.value = percent
+    slider.dispatchEvent(new Event("input", { bubbles: true }))
+  }, gate)
+}
+
 // This runs in the page. The frames' time moves only while the script lets it, so the island holds
 // still to be listened to, and the music runs on.
 export function holdTheIsland() {
