@@ -7,7 +7,7 @@ It's written in Stet, whose pages are experimental.
     stet run --watch       # serves it at http://127.0.0.1:8080
     stet prove             # proves the claims
     stet test              # needs Node 22.15 or later, and Chromium
-    stet test --scripts    # also listens to the built site and crashes its browser, in a minute
+    stet test --scripts    # also listens to the built site, looks under its towel and crashes its browser
     stet release           # writes the site to site/dist
 
 The sound needs https or a local address. Without it, the page says so, and can be played by its meters.
@@ -19,7 +19,7 @@ Choose one of three evenings. Each runs from seven to eight o'clock, which takes
 - **The water gate** (← →) gives up to 100 kW while the pond lasts, and then the stream's 30.
 - **The diesel** (D) gives 40 kW, but needs four of the island's minutes to warm up, and over three more to take the load.
 - **The heaters** (H) can wait for up to eight minutes, and take half as much again until they've caught up.
-- **The tea towel** (T) hides the meters and the trace. An evening counts as played by ear if it's never lifted.
+- **The tea towel** (T) hides the meters and the trace, and gives the town clock's error only as it stood at the latest ten-minute mark. An evening counts as played by ear if it's never lifted.
 - P pauses, as does leaving the tab, and M mutes on any screen.
 
 The evening ends with its pitch trace and the town clock's error. There's a star for keeping within half a hertz of 50 for 80% of the hour, one for cutting off no street, and one for a clock within five seconds. A slow clock can be won back by running a little sharp. The browser keeps each evening's best result, even through a crash. An evening that's under way, or a report, doesn't outlast a reload.
@@ -42,6 +42,7 @@ These are proved, for every second of every evening, whatever the player does. T
 Beyond the grid, it's proved that:
 
 - Until the evening ends, the scene that's made for the synthesizer has the grid's pitch, the same speed for a running diesel, and light in the hall just when Hall Square has it. A diesel that's giving a share of its full power has at least that share of the mains' speed. The scene's kettles, saws and breakers are only tested.
+- The clock's ten-minute reading is exactly what its error was at the latest mark, and no order or second changes it before the next. That the page shows it just when the towel is down is only tested.
 - Each of the three goals is met just when the evening's trace, log of cuts and clock say so, and that log is empty just when no street has been dark. The clock is judged by what it shows, so one that's under a cycle more than five seconds fast still wins.
 - The logbook keeps at least the stars that were just won, under their own evening, and never loses one. Which of two results with equal stars it keeps is only tested.
 
@@ -51,6 +52,7 @@ The rest is only tested:
 
 - **The synthesizer,** by measuring its samples. The hum, the saws and each section of the choir go flat and sharp with the mains, the diesel fires as fast as it turns, and the piano holds. The hum and the saws fade on the note that they had.
 - **What reaches the loudspeakers.** [test/listen.mjs](test/listen.mjs) plays the built site in Chromium, and listens to both channels. The hum and the choir follow the meter while the piano holds, and a mute or a pause is silent. It also sees that the page warns of having no sound just when it has none.
+- **The tea towel.** Under it, nothing on the page tells flat from sharp but the streets' lights, the turning hands and wheel, and the ten-minute reading. [test/towel.mjs](test/towel.mjs) compares the whole page's markup in pairs of evenings, one flat and one sharp. The same moves give the same pitch, cuts, clock and stars with the towel up or down.
 - **The pace.** The page runs twenty of the grid's seconds in each real one, at 4 to 144 frames a second, and doesn't charge for a stall.
 - The figures in the tables, how far a surplus moves the frequency, and just when each cut in the log began and ended.
 - Counting the stars, that all three can be won on each evening, and saving a result, even from two tabs or [just before a crash](test/crash.mjs).
@@ -67,6 +69,7 @@ It has been tried only in Chromium, and its sound has been measured but not yet 
 - A diesel burns no fuel as it runs down. One that's started again meanwhile goes on shedding its load, and needs its whole warm-up.
 - Saturday is meant to be hard, and its three stars needn't be within reach by ear. The kettles and saws are drawn over their streets, towel or no towel.
 - Two tabs that save in the same instant may lose a result, since a browser has no lock on its storage.
+- Under the towel, the clock is read every ten minutes from 7:00 to 7:50, as in "At 7:10 the town clock was 7.30 s slow". The reading is the same whether or not the towel was down at the mark, and during a pause. The running figure shows at all other times.
 - A street that's cut off on the stroke of eight counts as a cut.
 - A gap of over a quarter of a second between frames is a stall, and the island moves on by only that quarter.
 - Streets come back by themselves, in the reverse order.

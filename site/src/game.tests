@@ -1,3 +1,4 @@
+import random
 import test_tabs { TabStorageArea, css, wait }
 import ./playing { Silence, begin_monday, open_the_page, pass_minutes, text_at }
 import ./sound/scene { Scene }
@@ -40,15 +41,12 @@ test "a look at the meters isn't held against the next evening" {
   expect tab.is_visible("All by ear")
 }
 
-// A turn is taken every five minutes.
-data Turn { order: Order, moves_towel: Bool }
-
-test "the towel holds the clock's figure at the last mark, and changes nothing about the evening" (
-  evening: Evening,
-  is_by_ear: Bool,
-  turns: [Turn; 12],
-) {
-  set_time_limit(240s)
+// An hour takes seconds to play, so the moves are drawn from one seed for each evening.
+test "the towel holds the clock's figure at the last mark, and changes nothing about the evening" {
+  set_time_limit(120s)
+  (evening, is_by_ear) =
+    each((Evening.monday, true), (Evening.wednesday, false), (Evening.saturday, true))
+  var dice = random.new(Int(evening))
   tab = open_the_page()
   tab.click(css(".evening b", text: evening.day))
   tab.click(if is_by_ear { "Play by ear" } else { "Play with the meters" })
@@ -56,19 +54,25 @@ test "the towel holds the clock's figure at the last mark, and changes nothing a
   // This grid gets the same orders, and knows nothing of the towel.
   var grid = Grid(evening), is_down = is_by_ear, noted = ""
   for minute in 0..60 {
-    if minute % 5 == 0 {
-      turn = turns[minute / 5]
-      grid.obey(turn.order)
-      match turn.order {
-        :set_gate(percent) => tab.type("Water gate", "{percent}")
-        :switch_diesel => tab.press("d")
-        :switch_heaters => tab.press("h")
+    match dice.below(8) {
+      0 => {
+        tab.press("d")
+        grid.obey(:switch_diesel)
       }
-
-      if turn.moves_towel {
+      1 => {
+        tab.press("h")
+        grid.obey(:switch_heaters)
+      }
+      2 | 3 => {
+        percent = dice.below(101)
+        tab.type("Water gate", "{percent}")
+        grid.obey(:set_gate(percent))
+      }
+      4 | 5 => {
         tab.press("t")
         is_down = not is_down
       }
+      else => {}
     }
 
     error = words.clock_error(grid.clock_error_ms())

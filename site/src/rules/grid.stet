@@ -37,6 +37,7 @@ pub type Grid {
   }
   // No count can outgrow the evening.
   claim @trace.size <= evenings.seconds_long
+  claim every frequency in @trace { 0 <= frequency <= mains.runaway }
   claim 0 <= @clock.microcycles <= mains.runaway * @trace.size
   claim @heaters.owed_joules <= 18_000 * @trace.size
   // The star for the lights can't be won with a street in the dark.

@@ -1,6 +1,7 @@
 // The island, as it's seen from the water.
 import ../game
 import ../rules/evenings
+import ../rules/reading { Reading }
 import ./clock_face { ClockFace }
 import ./scenery { Scenery }
 import ./streets { Streets }
@@ -30,7 +31,14 @@ pub view Island() {
       </g>
     </svg>
     <figcaption>
-      "The town clock is " <b>{words.clock_error(game.island.clock_error_ms())}</b>
+      // The running figure's drift would tell flat from sharp, as well as any meter.
+      if game.is_covered {
+        noted = Reading.of(game.island)
+        "At {words.time_of_day(noted.second)} the town clock was "
+        <b>{words.clock_error(noted.error_ms)}</b>
+      } else {
+        "The town clock is " <b>{words.clock_error(game.island.clock_error_ms())}</b>
+      }
     </figcaption>
   </figure>
 }

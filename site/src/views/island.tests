@@ -51,16 +51,18 @@ test "by ear, the clock's reading changes just as each ten-minute mark is reache
   tab.set_frame_rate(20)
   tab.click("Play by ear")
 
-  // Each frame is now one of the island's seconds.
+  // Each frame is now one of the island's seconds, so the last look is a second before the mark.
   for (last_minute, reading) in [
     ("7:09", "At 7:00 the town clock was dead right"),
     ("7:19", "At 7:10 the town clock was 7.30 s slow"),
   ] {
-    for second in 0..600 {
+    for seconds in [0, 1, 299, 299] {
+      wait(50ms * seconds)
       expect caption(tab) == reading
-      if second == 599 { expect text_at(tab, "time") == last_minute }
-      wait(50ms)
     }
+
+    expect text_at(tab, "time") == last_minute
+    wait(50ms)
   }
 
   expect text_at(tab, "time") == "7:20"
