@@ -1,5 +1,5 @@
 import test_tabs { css }
-import ../playing { Silence, begin_monday, pass_minutes, text_at }
+import ../playing { Silence, begin_monday, begin_monday_by_ear, pass_minutes, text_at }
 import ../speaker { Loudspeaker }
 
 with test_tabs, Loudspeaker = Silence {}
@@ -22,6 +22,21 @@ test "by ear, the hall doesn't give away which way the pitch has gone" {
   tab.click("Cover the meters")
   expect text_at(tab, ".hall figcaption") == "“Somebody is out of tune, and it isn't the piano.”"
   expect tab.count(css(".sung")) == 0
+}
+
+test "the singers sag when flat and stretch when sharp, but not under the towel" {
+  (gate, mains, sag) = each(("56", "48.35 Hz", 4), ("100", "60.00 Hz", -8))
+  tab = begin_monday_by_ear()
+  tab.type("Water gate", gate)
+  pass_minutes(9)
+  expect tab.count(css(".singer > g[transform='translate(0 0)']")) == 7
+  expect tab.count(css(".singer path[d='M -11 -5 l 8 -4 M 11 -5 l -8 -4']")) == 7
+  expect text_at(tab, ".hall text, .hall figcaption")
+    == "piano | choir? | G | “Somebody is out of tune, and it isn't the piano.”"
+
+  tab.click("Lift the tea towel")
+  expect text_at(tab, ".figure") == mains
+  expect tab.count(css(".singer > g[transform='translate(0 {sag})']")) == 7
 }
 
 test "the choir stops when Hall Square is cut off" {
