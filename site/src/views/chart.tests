@@ -1,5 +1,5 @@
 import test_tabs { css }
-import ../playing { Silence, begin_monday, pass_minutes, text_at }
+import ../playing { Silence, begin_monday, begin_monday_by_ear, pass_minutes, text_at }
 import ../speaker { Loudspeaker }
 
 test "the paper grows to hold a wild trace, on either side" {
@@ -34,4 +34,26 @@ test "the trace is level until the kettles, and is hidden with the meters"
   expect tab.attribute(css(".first-cut"), "d") == "M 0 2000 H 3600"
   tab.click("Cover the meters")
   expect tab.count(css(".trace")) == 0
+}
+
+test "the scale grows with the trace, but not under the towel"
+    with test_tabs, Loudspeaker = Silence {} {
+  (gate, lifted) = each(("56", "52 Hz | 50 Hz | 48 Hz"), ("100", "58 Hz | 50 Hz | 42 Hz"))
+  tab = begin_monday_by_ear()
+  tab.type("Water gate", gate)
+  pass_minutes(9)
+  expect text_at(tab, ".chart .level") == "52 Hz | 50 Hz | 48 Hz"
+  expect tab.attribute(css(".plot svg"), "viewBox") == "0 -2600 3600 5200"
+  tab.click("Lift the tea towel")
+  expect text_at(tab, ".chart .level") == lifted
+}
+
+test "under the towel, the scale doesn't show how far the pitch has sunk"
+    with test_tabs, Loudspeaker = Silence {} {
+  tab = begin_monday_by_ear()
+  tab.type("Water gate", "0")
+  pass_minutes(9)
+  expect tab.attribute(css(".plot svg"), "viewBox") == "0 -2600 3600 5200"
+  tab.click("Lift the tea towel")
+  expect text_at(tab, ".chart .level") == "54 Hz | 50 Hz | 46 Hz"
 }
