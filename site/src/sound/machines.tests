@@ -76,3 +76,13 @@ test "more kettles or more saws are louder" {
   expect 0.0 < 2.0 * energy_of(Scene { kettles: 4 }) < energy_of(Scene { kettles: 24 })
   expect 0.0 < 2.0 * energy_of(Scene { saws: 1 }) < energy_of(Scene { saws: 5 })
 }
+
+test "each further kettle or saw is heard, from the first to the most that any evening has" {
+  for kettles in 0..46 {
+    expect energy_of(Scene { kettles }) < energy_of(Scene { kettles: kettles + 1 })
+  }
+
+  for saws in 0..5 {
+    expect energy_of(Scene { saws }) < energy_of(Scene { saws: saws + 1 })
+  }
+}

@@ -1,5 +1,5 @@
 // All that the synthesizer is told about the island.
-import ../rules/demand { Appliance }
+import ../rules/demand { Appliance, Happening }
 import ../rules/diesel { Diesel }
 import ../rules/evenings { Evening }
 import ../rules/grid { Grid }
@@ -47,6 +47,12 @@ pub fn Scene.of(grid: Grid) -> Scene {
     result.rehearsal == grid.evening and result.is_hall_lit == grid.is_lit(:hall)
   }
 
+  // Every kettle and saw that has power is heard, and no other.
+  claim if not grid.is_over() {
+    result.kettles == with_power(grid, grid.evening.happenings(), :kettle)
+      and result.saws == with_power(grid, grid.evening.happenings(), :saw)
+  }
+
   if grid.is_over() { return Scene { is_over: true } }
   pitch = F64(grid.frequency) / F64(mains.nominal)
   Scene {
@@ -61,8 +67,33 @@ pub fn Scene.of(grid: Grid) -> Scene {
   }
 }
 
+spec fn with_power(grid: Grid, happenings: [Happening], appliance: Appliance) -> Int {
+  happenings.sum(it => {
+    has_power = it.appliance == appliance and grid.is_lit(it.street)
+    if has_power { it.switched_on(grid.second()) } else { 0 }
+  })
+}
+
 fn running_anywhere(grid: Grid, appliance: Appliance) -> Int {
+  claim result == with_power(grid, grid.evening.happenings(), appliance)
+
+  proof adds_up_by_street(grid, grid.evening.happenings(), appliance)
   Street.all.sum(street => grid.running(appliance, street))
+}
+
+proof fn adds_up_by_street(grid: Grid, happenings: [Happening], appliance: Appliance) {
+  claim with_power(grid, happenings, appliance) == Street.all.sum(street => {
+    if not grid.is_lit(street) { return 0 }
+    happenings.sum(it => {
+      if it.appliance == appliance and it.street == street {
+        it.switched_on(grid.second())
+      } else {
+        0
+      }
+    })
+  })
+
+  if happenings.size > 0 { adds_up_by_street(grid, happenings[1..], appliance) }
 }
 
 // The diesel gathers speed as it warms, and is then locked to the mains. Once stopped, it slows as

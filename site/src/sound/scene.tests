@@ -12,6 +12,15 @@ test "a scene has the grid's pitch, and only the appliances that have power" {
   expect (cut.saws, cut.kettles, cut.dark_streets, cut.is_hall_lit) == (0, 4, 2, true)
 }
 
+test "Quarry Road's kettles are heard just when it's lit" {
+  (gate, dark_streets, kettles) = each((68, 0, 3), (56, 1, 0))
+  var grid = Grid(:monday)
+  grid.obey(:set_gate(gate))
+  while grid.second() < 1200 { grid.run_for_a_second() }
+  heard = Scene.of(grid)
+  expect (heard.dark_streets, heard.kettles, heard.saws) == (dark_streets, kettles, 1)
+}
+
 test "the diesel starts slowly, and then turns with the mains" {
   var engine = Diesel(30)
   expect speed_of(engine, 0.96) == 0.0

@@ -135,6 +135,17 @@ test "music that has run on through a stall, or fallen behind, goes back to the 
 
 const busy = Scene { ..rehearsing, seconds: 72.0, kettles: 46, saws: 5, diesel_speed: 1.0 }
 
+test "a single kettle or saw reaches the ear, whatever else is going on" {
+  scene = each(rehearsing, busy, Scene { ..busy, pitch: 0.92, dark_streets: 4 })
+  (without, with_one) = each(
+    (Scene { ..scene, kettles: 0 }, Scene { ..scene, kettles: 1 }),
+    (Scene { ..scene, saws: 0 }, Scene { ..scene, saws: 1 }),
+  )
+
+  (before, after) = (first_second(without), first_second(with_one))
+  expect peak(List.filled_by(rate, i => after[i] - before[i])) > 0.005
+}
+
 test "the busiest moment leaves some headroom" {
   expect peak(first_second(Scene { ..busy, rehearsal: each(Evening.all) })) < 0.7
 }
