@@ -15,7 +15,11 @@ pub view Meters() {
 
   <section class="panel meters" class.towel={game.is_covered} aria-label="Meters">
     if game.is_covered {
-      <p class="motto">"If the choir sinks, give it water."<br/>"If it climbs, take some away."</p>
+      <p class="motto">
+        <span>"If the choir sinks,"</span>" "<span>"give it water."</span>
+        <br/>
+        <span>"If it climbs,"</span>" "<span>"take some away."</span>
+      </p>
     } else {
       <Dial frequency={@island.frequency}/>
       <dl>

@@ -1,5 +1,7 @@
-import test_tabs { css }
-import ../playing { Silence, begin_monday, open_the_page, pass_minutes, text_at }
+import test_tabs { BrowserTab, css }
+import ../playing {
+  Silence, begin_monday, begin_monday_by_ear, open_the_page, pass_minutes, text_at,
+}
 import ../speaker { Loudspeaker }
 
 with test_tabs, Loudspeaker = Silence {}
@@ -23,4 +25,20 @@ test "playing by ear hides the meters until the towel is lifted" {
   expect tab.count(css(".dial, .meters dd")) == 3
   tab.click("Cover the meters")
   expect tab.count(css(".dial, .meters dd")) == 0
+}
+
+// A line of the motto is 24 pixels high.
+fn has_a_broken_clause(tab: BrowserTab) -> Bool {
+  tab.bounding_boxes(css(".motto span")).any(clause => clause.height > 30.0)
+}
+
+test "at 1280 wide, the motto's first sentence breaks at its comma" {
+  set_time_limit(120s)
+  tab = begin_monday_by_ear()
+  tab.resize(1280, 720)
+  expect text_at(tab, ".motto")
+    == "If the choir sinks, give it water. If it climbs, take some away."
+  expect text_at(tab, ".motto span")
+    == "If the choir sinks, | give it water. | If it climbs, | take some away."
+  expect not has_a_broken_clause(tab)
 }
