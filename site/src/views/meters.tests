@@ -42,3 +42,14 @@ test "at 1280 wide, the motto's first sentence breaks at its comma" {
     == "If the choir sinks, | give it water. | If it climbs, | take some away."
   expect not has_a_broken_clause(tab)
 }
+
+test "the motto breaks only at its commas, at any width" {
+  set_time_limit(120s)
+  tab = begin_monday_by_ear()
+  broken = List.filled_by(61, step => 320 + 20 * step).filter(width => {
+    tab.resize(width, 720)
+    has_a_broken_clause(tab) or tab.overflows_horizontally(css(".meters"))
+  })
+
+  expect broken == []
+}
