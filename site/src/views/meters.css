@@ -14,6 +14,7 @@ dt { color: var(--faint); font-size: inherit; }
 dd { margin: 0; font-weight: 700; }
 
 .motto { margin: auto 0; color: var(--ink); font: italic 1rem / 1.5 var(--font-heading); text-align: center; }
+.motto span { display: inline-block; }
 
 @media (max-width: 44rem) {
   dl { justify-content: space-around; }
