@@ -57,3 +57,11 @@ test "under the towel, the scale doesn't show how far the pitch has sunk"
   tab.click("Lift the tea towel")
   expect text_at(tab, ".chart .level") == "54 Hz | 50 Hz | 46 Hz"
 }
+
+test "the pen doesn't cut through the late job's notice" with test_tabs, Loudspeaker = Silence {} {
+  set_time_limit(120s)
+  tab = begin_monday()
+  tab.resize(390, 750)
+  pass_minutes(18)
+  expect not tab.bounding_box(css(".pen")).overlaps(tab.bounding_box(css(".diary .current b")))
+}
