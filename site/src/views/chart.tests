@@ -65,3 +65,15 @@ test "the pen doesn't cut through the late job's notice" with test_tabs, Loudspe
   pass_minutes(18)
   expect not tab.bounding_box(css(".pen")).overlaps(tab.bounding_box(css(".diary .current b")))
 }
+
+test "the pen stops short of every notice, in each layout"
+    with test_tabs, Loudspeaker = Silence {} {
+  set_time_limit(120s)
+  tab = begin_monday()
+  for (width, height) in [(320, 640), (820, 900), (1366, 650), (1920, 1080)] {
+    tab.resize(width, height)
+    pen = tab.bounding_box(css(".pen"))
+    expect pen.height >= tab.bounding_box(css(".plot")).height
+    expect tab.bounding_boxes(css(".diary li")).all(notice => pen.y + pen.height <= notice.y)
+  }
+}
