@@ -13,7 +13,7 @@ svg * { vector-effect: non-scaling-stroke; }
 .level, .hour, .pen, .withheld, li { position: absolute; white-space: nowrap; }
 .level { right: calc(100% + 0.4rem); translate: 0 -50%; color: var(--pencil); }
 .hour { top: -0.2rem; padding-left: 0.2rem; color: var(--pencil); }
-.pen { top: 0; bottom: -0.6rem; border-left: 2px solid var(--ink); }
+.pen { top: 0; bottom: 0; border-left: 2px solid var(--ink); }
 .withheld { left: 50%; top: 18%; translate: -50% 0; margin: 0; color: var(--pencil); font: italic 0.9rem var(--font-heading); }
 
 .diary { position: relative; height: 1.7rem; margin: 0; padding: 0; list-style: none; }
