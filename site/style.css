@@ -30,7 +30,7 @@ main {
   display: flex;
   flex-direction: column;
   gap: var(--gutter);
-  max-width: clamp(73rem, (100dvh - 23rem) * 3.9, 96rem);
+  max-width: clamp(73rem, (100dvh - 24rem) * 3.9, 96rem);
   margin: 0 auto;
   padding: var(--gutter) 1rem;
   outline: none;
@@ -46,7 +46,7 @@ dialog { background: var(--enamel); }
 
 /* In a short window the pictures give way, so that the controls stay in sight. */
 @media (min-width: 70.01rem) {
-  .stage { width: clamp(50rem, (100dvh - 23.5rem) * 3.9, 100%); margin-inline: auto; }
+  .stage { width: clamp(50rem, (100dvh - 24.5rem) * 3.9, 100%); margin-inline: auto; }
 }
 
 .stage figure { position: relative; margin: 0; border-radius: var(--radius); overflow: hidden; }

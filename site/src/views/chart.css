@@ -1,10 +1,10 @@
-.chart { padding: 0.5rem 0.9rem 0.2rem 3.2rem; font-size: 0.75rem; }
-.plot { position: relative; height: var(--plot-height, clamp(4.5rem, 100dvh - 41rem, 10rem)); }
+.chart { padding: 0.5rem 0.9rem 0.2rem 3.2rem; font-size: 0.75rem; --green-band: #7fbf8e55; --red-band: #a8321f1c; }
+.plot { position: relative; height: var(--plot-height, clamp(4.5rem, 100dvh - 42rem, 10rem)); }
 svg { display: block; width: 100%; height: 100%; }
 svg * { vector-effect: non-scaling-stroke; }
 
-.in-tune { fill: #7fbf8e55; }
-.outage { fill: #a8321f1c; }
+.in-tune { fill: var(--green-band); }
+.outage { fill: var(--red-band); }
 .rule { stroke: #6b5a4430; }
 .piano { stroke: var(--green-ink); }
 .first-cut { stroke: var(--red-ink); stroke-dasharray: 3 4; }
@@ -19,6 +19,13 @@ svg * { vector-effect: non-scaling-stroke; }
 .diary { position: relative; height: 1.7rem; margin: 0; padding: 0; list-style: none; }
 li { margin: 0; padding-top: 0.1rem; border-top: 0.35rem solid #c79a45; }
 li.current { border-color: var(--red-ink); color: var(--red-ink); }
+
+.key { display: flex; flex-wrap: wrap; justify-content: end; gap: 0 1.2em; margin: 0; color: var(--pencil); line-height: 1.3; }
+.key span { display: flex; align-items: center; gap: 0.4em; }
+.key span::before { content: ""; width: 1.6em; height: 0.9em; }
+.key .green-band::before { background: var(--green-band); }
+.key .red-band::before { background: var(--red-band); }
+.key .dashed-line::before { height: 0; border-top: 1px dashed var(--red-ink); }
 
 @media (max-width: 70rem) {
   .diary { height: 2.6rem; }

@@ -64,6 +64,11 @@ pub view Chart(grid: Grid, shows_trace: Bool) {
         }
       }
     </ol>
+    <p class="key">
+      <span class="green-band">"In tune"</span>
+      <span class="dashed-line">"Cuts start below"</span>
+      <span class="red-band">"Street cut off"</span>
+    </p>
   </section>
 }
 

@@ -77,3 +77,20 @@ test "the pen stops short of every notice, in each layout"
     expect tab.bounding_boxes(css(".diary li")).all(notice => pen.y + pen.height <= notice.y)
   }
 }
+
+test "the key names the bands and the dashed line, and fits below the notices on a small phone"
+    with test_tabs, Loudspeaker = Silence {} {
+  set_time_limit(120s)
+  tab = begin_monday_by_ear()
+  expect text_at(tab, ".key .green-band") == "In tune"
+  expect text_at(tab, ".key .dashed-line") == "Cuts start below"
+  expect text_at(tab, ".key .red-band") == "Street cut off"
+  for width in [320, 705, 1121] {
+    tab.resize(width, 700)
+    (paper, legend) = (tab.bounding_box(css(".chart")), tab.bounding_box(css(".key")))
+    expect tab.bounding_boxes(css(".diary li")).all(notice => notice.y + notice.height <= legend.y)
+    for entry in tab.bounding_boxes(css(".key span")) {
+      expect paper.x <= entry.x and entry.x + entry.width <= paper.x + paper.width
+    }
+  }
+}
