@@ -14,7 +14,7 @@ The sound needs https or a local address. Without it, the page says so, and can 
 
 ## Playing
 
-Choose one of three evenings. Each runs from seven to eight o'clock, which takes three minutes. The paper strip shows the kettles and saws that are expected, though a few come unannounced.
+Choose one of three evenings. Each runs from seven to eight o'clock, which takes three minutes. The paper strip shows the kettles and saws that are expected, though a few come unannounced, and has a key to its bands and its dashed line.
 
 - **The water gate** (← →) gives up to 100 kW while the pond lasts, and then the stream's 30.
 - **The diesel** (D) gives 40 kW, but needs four of the island's minutes to warm up, and over three more to take the load.
@@ -22,7 +22,7 @@ Choose one of three evenings. Each runs from seven to eight o'clock, which takes
 - **The tea towel** (T) hides the meters and the trace, and gives the town clock's error only as it stood at the latest ten-minute mark. An evening counts as played by ear if it's never lifted.
 - P pauses, as does leaving the tab, and M mutes on any screen.
 
-The evening ends with its pitch trace and the town clock's error. There's a star for keeping within half a hertz of 50 for 80% of the hour, one for cutting off no street, and one for a clock within five seconds. A slow clock can be won back by running a little sharp. The browser keeps each evening's best result, even through a crash. An evening that's under way, or a report, doesn't outlast a reload.
+The evening ends with its pitch trace, the town clock's error and the stars that were won. There's a star for keeping within half a hertz of 50 for 80% of the hour, one for cutting off no street, and one for a clock within five seconds. A slow clock can be won back by running a little sharp. The browser keeps each evening's best result, even through a crash. An evening that's under way, or a report, doesn't outlast a reload.
 
 ## The rules that it keeps
 

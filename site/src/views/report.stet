@@ -6,6 +6,7 @@ import ../rules/mains
 import ../rules/verdict { Verdict }
 import ./chart { Chart }
 import ./clock_face { ClockFace }
+import ./stars { Stars }
 import ./words
 
 const cycles_due = evenings.seconds_long * mains.nominal / mains.hertz
@@ -22,8 +23,11 @@ pub view Report(grid: Grid) {
 
   <section class="report" aria-label="The evening's report">
     <header>
-      // The focus isn't put on a button, since the player may still be pressing keys.
-      <h2 tabindex="-1" autofocus>{headline(@outcome.stars())}</h2>
+      <div class="headline">
+        // The focus isn't put on a button, since the player may still be pressing keys.
+        <h2 tabindex="-1" autofocus>{headline(@outcome.stars())}</h2>
+        <Stars won={@outcome.stars()}/>
+      </div>
       if not game.has_looked { <span class="badge primary">"All by ear"</span> }
       <div class="onward">
         <button on.click={game.choose(grid.evening)}>"Play {grid.evening.day} again"</button>

@@ -1,5 +1,7 @@
 import test_tabs { css }
-import ../playing { Silence, begin_monday, open_the_page, pass_minutes, text_at }
+import ../playing {
+  Silence, begin_monday, begin_monday_by_ear, open_the_page, pass_minutes, text_at,
+}
 import ../speaker { Loudspeaker }
 
 with test_tabs, Loudspeaker = Silence {}
@@ -46,6 +48,7 @@ test "an evening by ear, with a little too much water" {
   tab.click("Play by ear")
   playing.keep_monday_for_two_stars(tab)
   expect text_at(tab, ".report h2") == "A decent night's work." and tab.is_visible("All by ear")
+  expect text_at(tab, ".report .stars") == "★★☆" and tab.name_of(css(".report .stars")) == "2 stars"
   expect text_at(tab, ".met h3") == "In tune for 88% of the hour | Every street stayed lit"
   expect text_at(tab, ".finding:not(.met) h3") == "The town clock is 9.94 s fast"
 
@@ -57,6 +60,21 @@ test "an evening by ear, with a little too much water" {
   tab.click("Pause")
   tab.reload()
   expect text_at(tab, ".best") == "★★☆ 88% in tune, by ear"
+}
+
+test "three empty stars stand beside the headline, even on a small phone" {
+  set_time_limit(120s)
+  tab = begin_monday_by_ear()
+  pass_minutes(60)
+  expect text_at(tab, ".report h2, .report .stars, .report .badge")
+    == "The pianist would like a word. | ☆☆☆ | All by ear"
+  expect tab.name_of(css(".report .stars")) == "0 stars"
+  for width in [320, 1280] {
+    tab.resize(width, 720)
+    (title, won) = (tab.bounding_box(css(".report h2")), tab.bounding_box(css(".report .stars")))
+    expect won.x >= title.x + title.width and won.x + won.width <= F64(width)
+    expect title.y < won.y + won.height / 2.0 < title.y + title.height
+  }
 }
 
 test "a cut on the stroke of eight is borne out by the lowest pitch and the trace" {

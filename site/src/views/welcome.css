@@ -15,7 +15,6 @@ p { margin: 0; font-size: 1rem; line-height: 1.5; }
 .evening[aria-pressed=true] { border-color: var(--brass); background: #e9b9491a; }
 .evening b { font: 700 1.15rem var(--font-heading); }
 .best { color: var(--lamp); }
-.best i { font-style: normal; }
 .advice { min-height: 3rem; }
 
 @media (max-width: 44rem) {

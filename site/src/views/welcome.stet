@@ -3,6 +3,7 @@ import icons { Icon }
 import ../game
 import ../rules/evenings { Evening }
 import ../speaker { Loudspeaker, Sample }
+import ./stars { Stars }
 
 fn begin(is_by_ear: Bool) {
   Loudspeaker.switch_on()
@@ -60,9 +61,7 @@ view EveningCard(evening: Evening) {
     <span>{evening.title}</span>
     if game.saved.value.best_for(evening) is some(best) {
       <small class="best">
-        <i role="img" aria-label={best.stars.with_noun("star", "stars")}>
-          {"★".repeat(best.stars) + "☆".repeat(3 - best.stars)}
-        </i>
+        <Stars won={best.stars}/>
         " {best.in_tune_percent}% in tune"
         if best.is_by_ear { ", by ear" }
       </small>

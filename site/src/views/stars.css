@@ -1,0 +1,1 @@
+.stars { color: var(--lamp); white-space: nowrap; }
