@@ -101,3 +101,17 @@ test "the last reading is at 7:50, and the next evening starts afresh" {
   tab.click("Play by ear")
   expect caption(tab) == "At 7:00 the town clock was dead right"
 }
+
+fn turning_parts(tab: BrowserTab) -> List<Text?> {
+  [".hour-hand", ".minute-hand", ".wheel"].map(part => tab.attribute(css(part), "transform"))
+}
+
+test "the towel doesn't stop the hands or the wheel, or hide the kettles and saws" {
+  tab = begin_monday_by_ear()
+  tab.type("Water gate", "68")
+  pass_minutes(21)
+  expect text_at(tab, "[data-street=quarry] .bubble, [data-street=boatyard] .bubble") == "3 | 1"
+  covered = turning_parts(tab)
+  tab.click("Lift the tea towel")
+  expect turning_parts(tab) == covered and covered.all(turn => turn is not none)
+}
