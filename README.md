@@ -41,7 +41,7 @@ These are proved, for every second of every evening, whatever the player does. T
 
 Beyond the grid, it's proved that:
 
-- Until the evening ends, the scene that's made for the synthesizer has the grid's pitch, the same speed for a running diesel, and light in the hall just when Hall Square has it. A diesel that's giving a share of its full power has at least that share of the mains' speed. It has every kettle and saw that's on in a lit street, and no other. The scene's breakers are only tested.
+- Until the evening ends, the scene that's made for the synthesizer has the grid's pitch, the same speed for a running diesel, and light in the hall just when Hall Square has it. A diesel that's giving a share of its full power has at least that share of the mains' speed. The scene has every kettle and saw that's on in a lit street, and no other. Its breakers are only tested.
 - The clock's ten-minute reading is exactly what its error was at the latest mark, and no order or second changes it before the next. That the page shows it just when the towel is down is only tested.
 - Each of the three goals is met just when the evening's trace, log of cuts and clock say so, and that log is empty just when no street has been dark. The clock is judged by what it shows, so one that's under a cycle more than five seconds fast still wins.
 - The logbook keeps at least the stars that were just won, under their own evening, and never loses one. Which of two results with equal stars it keeps is only tested.
@@ -52,7 +52,7 @@ The rest is only tested:
 
 - **The synthesizer,** by measuring its samples. The hum, the saws and each section of the choir go flat and sharp with the mains, the diesel fires as fast as it turns, and the piano holds. Each further kettle or saw adds to the sound. The hum and the saws fade on the note that they had.
 - **What reaches the loudspeakers.** [test/listen.mjs](test/listen.mjs) plays the built site in Chromium, and listens to both channels. The hum and the choir follow the meter while the piano holds, and a mute or a pause is silent. It also sees that the page warns of having no sound just when it has none.
-- **The tea towel.** Under it, nothing on the page tells flat from sharp but the streets' lights, the turning hands and wheel, and the ten-minute reading. [test/towel.mjs](test/towel.mjs) compares the whole page's markup in pairs of evenings, one flat and one sharp. The same moves give the same pitch, cuts, clock and stars with the towel up or down.
+- **The tea towel.** Under it, nothing on the page tells flat from sharp but the streets' lights, the turning hands and wheel, and the ten-minute reading. [test/towel.mjs](test/towel.mjs) compares the whole page's markup in six pairs of evenings, one flat and one sharp, none later than 7:14. The same moves give the same pitch, cuts, clock and stars with the towel up or down.
 - **The pace.** The page runs twenty of the grid's seconds in each real one, at 4 to 144 frames a second, and doesn't charge for a stall.
 - The figures in the tables, how far a surplus moves the frequency, and just when each cut in the log began and ended.
 - Counting the stars, that all three can be won on each evening, and saving a result, even from two tabs or [just before a crash](test/crash.mjs).
