@@ -22,7 +22,14 @@ Choose one of three evenings. Each runs from seven to eight o'clock, which takes
 - **The tea towel** (T) hides the meters and the trace, and gives the town clock's error only as it stood at the latest ten-minute mark. An evening counts as played by ear if it's never lifted.
 - P pauses, as does leaving the tab, and M mutes on any screen.
 
-The evening ends with its pitch trace, the town clock's error and the stars that were won. There's a star for keeping within half a hertz of 50 for 80% of the hour, one for cutting off no street, and one for a clock within five seconds. A slow clock can be won back by running a little sharp. The browser keeps each evening's best result, even through a crash. An evening that's under way, or a report, doesn't outlast a reload.
+The evening ends with its pitch trace, the town clock's error and the stars that were won. There's a star for keeping within half a hertz of 50 for 80% of the hour, one for cutting off no street, and one for a clock within five seconds. A slow clock can be won back by running a little sharp. The browser keeps each evening's best result, even through a crash. An evening that's under way, a report or a practice doesn't outlast a reload.
+
+## Going back over the evening
+
+- **The causes.** The report's strip also has supply and demand, when the diesel was on and the heaters postponed, and the loads that came unannounced.
+- **Looking back** (← →). The report has a moment, at first eight o'clock. Click, tap or drag on the strip to choose the nearest ten seconds. The island, the hall and the figures show the start of that second, before any move made in it. The headline, the stars and the findings are always the whole evening's.
+- **Listening** (L) plays on from the moment, or from seven if it's eight. It stops at eight, or on leaving the tab. Breakers and the bell sound only as time runs through them.
+- **Taking over,** at any moment before eight, starts a practice from the island as it was then, and drops the later moves. A practice has a report of its own, with the real evening's pitch faintly behind, and can be taken over in turn. Giving one up returns to the report and the moment that it began from. It's never "All by ear", and never changes the logbook or the real evening's report.
 
 ## The rules that it keeps
 
