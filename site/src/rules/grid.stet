@@ -270,6 +270,67 @@ pub fn Grid.run_for_a_second(edit self) {
   log_outages(edit @outages, @protection, @trace.size)
 }
 
+// A grid as it once stood, less its trace. That only ever grows, so a later grid still has it.
+pub type Still {
+  second: Int,
+  frequency: Frequency,
+  hydro: Hydro,
+  diesel: Diesel,
+  heaters: Heaters,
+  protection: Protection,
+  outages: List<Outage>,
+  clock: TownClock,
+  pub readonly whole: ProofOnly<Grid>,
+}
+  claim @second == @whole.trace.size
+    and @frequency == @whole.frequency
+    and @hydro == @whole.hydro
+    and @diesel == @whole.diesel
+    and @heaters == @whole.heaters
+    and @protection == @whole.protection
+    and @outages == @whole.outages
+    and @clock == @whole.clock
+
+pub fn Grid.still(self) -> Still {
+  claim result.whole == self
+
+  Still {
+    second: @second(),
+    frequency: @frequency,
+    hydro: @hydro,
+    diesel: @diesel,
+    heaters: @heaters,
+    protection: @protection,
+    outages: @outages,
+    clock: @clock,
+    whole: proof_only(self),
+  }
+}
+
+pub spec fn Grid.goes_on_from(self, earlier: Grid) -> Bool {
+  @evening == earlier.evening
+    and earlier.trace.size <= @trace.size
+    and @trace[..earlier.trace.size] == earlier.trace
+}
+
+pub fn Grid.back_at(self, still: Still) -> Grid {
+  proved require @goes_on_from(still.whole)
+
+  claim result == still.whole
+
+  Grid {
+    evening: @evening,
+    frequency: still.frequency,
+    hydro: still.hydro,
+    diesel: still.diesel,
+    heaters: still.heaters,
+    protection: still.protection,
+    outages: still.outages,
+    clock: still.clock,
+    trace: @trace[..still.second],
+  }
+}
+
 spec fn Grid.is_lit_beyond(self, street: Street) -> Bool {
   every later: Street {
     if Int(later) > Int(street) { @is_lit(later) }

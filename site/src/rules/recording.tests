@@ -1,0 +1,63 @@
+// Each move is followed by a wait of so many seconds.
+type Moves = List<(Order, u8)>
+
+// Returns the orders to give in each second, for ten minutes at the most.
+fn by_the_second(moves: Moves) -> List<List<Order>> {
+  var seconds: List<List<Order>> = [[]]
+  for (order, wait) in moves {
+    seconds[seconds.size - 1].push(order)
+    seconds.grow_by(wait, [])
+  }
+
+  seconds.truncate(600)
+  seconds
+}
+
+fn Recording.play(edit self, seconds: [List<Order>]) {
+  for orders in seconds {
+    for order in orders { @obey(order) }
+    @run_for_a_second()
+  }
+}
+
+test "every moment is the grid as it stood, before that second's moves" (
+  evening: Evening,
+  moves: Moves,
+) {
+  seconds = by_the_second(moves)
+  var recording = Recording(evening), grid = Grid(evening)
+  recording.play(seconds)
+  for second, orders in seconds {
+    expect recording.at(second) == grid
+    for order in orders { grid.obey(order) }
+    grid.run_for_a_second()
+  }
+
+  expect recording.grid == grid and recording.at(seconds.size) == grid
+}
+
+test "the same moves, made again from any moment, end the same way" (
+  evening: Evening,
+  moves: Moves,
+  pick: u16,
+) {
+  seconds = by_the_second(moves)
+  from = Int(pick) % seconds.size
+  var first = Recording(evening)
+  first.play(seconds)
+  var again = first.up_to(from)
+  again.play(seconds[from..])
+  expect again.grid == first.grid and again.at(from / 2) == first.at(from / 2)
+}
+
+test "a cut that ended later is still going on at a moment within it" {
+  var recording = Recording(:monday)
+  recording.play(List.filled(3600, []))
+  expect recording.at(978).outages == []
+  expect recording.at(979).outages == [grid.Outage { street: :quarry, from: 979 }]
+
+  // The relay's minute of good mains had begun before this moment, and still counts.
+  var again = recording.up_to(1520)
+  again.play(List.filled(25, []))
+  expect again.grid.outages == [grid.Outage { street: :quarry, from: 979, until: 1545 }]
+}
