@@ -1,8 +1,10 @@
-// The page's state: which screen is up, and the evening that's being played.
+// The page's state: which screen is up, the evening that's being played, and the moment that's
+// shown.
 import storage
 import ./rules/evenings { Evening }
-import ./rules/grid { Grid, Order }
+import ./rules/grid { Order }
 import ./rules/logbook { Logbook, Result }
+import ./rules/recording { Recording }
 import ./rules/verdict { Verdict }
 
 // An hour on the island takes three minutes.
@@ -11,10 +13,17 @@ pub const ms_per_island_second = 50.0
 // A longer gap between frames than this is a stall, and the player isn't charged for it.
 const longest_frame_ms = 250.0
 
+// A key or the pointer chooses a moment by this many seconds at a time.
+pub const moment_step = 10
+
 pub type Phase = welcome | playing | paused | report
 
 pub var phase = Phase.welcome
-pub var island = Grid(:monday)
+pub var played = Recording(:monday)
+
+// This is the second that a report is looking back at.
+pub var moment = evenings.seconds_long
+pub live island = if @phase == :report { @played.at(@moment) } else { @played.grid }
 
 // A tea towel over the meters leaves only the sound to go by.
 pub var is_covered = false
@@ -26,13 +35,13 @@ live earlier = storage.slot("logbook", Logbook {})
 pub live saved = storage.slot("logbook", @earlier.value, area: :unsent)
 
 pub fn choose(evening: Evening) {
-  @island = Grid(evening)
+  @played = Recording(evening)
   @is_covered = false
   @phase = :welcome
 }
 
 pub fn begin(is_by_ear: Bool) {
-  @island = Grid(@island.evening)
+  @played = Recording(@island.evening)
   @is_covered = is_by_ear
   @has_looked = not is_by_ear
   @phase = :playing
@@ -60,7 +69,7 @@ pub fn move_towel() {
 }
 
 pub fn give(order: Order) {
-  if @phase == :playing { @island.obey(order) }
+  if @phase == :playing { @played.obey(order) }
 }
 
 pub fn set_gate(percent: Int) { give(:set_gate(percent.clamp(0, 100))) }
@@ -73,12 +82,12 @@ task run_the_evening {
   run while @phase == :playing
 
   var last_frame = await Window.next_frame(), unspent_ms = 0.0
-  while not @island.is_over() {
+  while not @played.grid.is_over() {
     now = await Window.next_frame()
     unspent_ms += min(now - last_frame, longest_frame_ms)
     last_frame = now
-    while unspent_ms >= ms_per_island_second and not @island.is_over() {
-      @island.run_for_a_second()
+    while unspent_ms >= ms_per_island_second and not @played.grid.is_over() {
+      @played.run_for_a_second()
       unspent_ms -= ms_per_island_second
     }
   }
@@ -96,6 +105,9 @@ fn finish() {
   }
 
   @is_covered = false
+  @moment = evenings.seconds_long
   @phase = :report
   @saved.change(it => it.enter(evening, latest))
 }
+
+pub fn look_at(second: Int) { @moment = second.clamp(0, evenings.seconds_long) }

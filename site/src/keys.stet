@@ -3,7 +3,7 @@ import widgets/shortcuts { Command }
 import ./game { Phase }
 import ./speaker
 
-pub type Move = open_gate | close_gate | diesel | heaters | towel | pause | mute
+pub type Move = open_gate | close_gate | diesel | heaters | towel | pause | mute | earlier | later
 
 pub const commands: List<Command<Move>> = [
   Command { id: :open_gate, label: "Open the gate a little", keys: "right" },
@@ -15,21 +15,37 @@ pub const commands: List<Command<Move>> = [
   Command { id: :pause, label: "Pause, or carry on", keys: "p" },
 ]
 
+const report_commands: List<Command<Move>> = [
+  Command { id: :earlier, label: "Look ten seconds earlier", keys: "left" },
+  Command { id: :later, label: "Look ten seconds later", keys: "right" },
+]
+
 var listener = shortcuts.Listener()
 
+// This is the screen that was up when the latest key went down.
+var pressed_on = Phase.welcome
+
 table works_on(phase: Phase, move: Move) -> Bool {
-  :playing | _      => true
-  :paused  | :pause => true
-  _        | :mute  => true
-  _        | _      => false
+  :report  | :earlier or :later => true
+  _        | :earlier or :later => false
+  :playing | _                  => true
+  :paused  | :pause             => true
+  _        | :mute              => true
+  _        | _                  => false
 }
 
 // A key that doesn't work on this screen is left to the browser, so the arrows can still scroll.
 pub fn press(event: KeyEvent) {
-  move = @listener.press(event, commands.filter(it => works_on(game.phase, it.id))) else return
+  if not event.repeat { @pressed_on = game.phase }
+  working = (commands + report_commands).filter(it => works_on(game.phase, it.id))
+  move = @listener.press(event, working) else return
   match move {
     :open_gate => game.open_gate()
     :close_gate => game.close_gate()
+    // An arrow that was winding the gate at eight o'clock mustn't carry the moment off.
+    :earlier | :later if @pressed_on != :report => {}
+    :earlier => game.look_at(game.moment - game.moment_step)
+    :later => game.look_at(game.moment + game.moment_step)
     // Holding a key keeps winding the gate, but mustn't rattle a switch.
     _ if event.repeat => {}
     :diesel => game.give(:switch_diesel)

@@ -12,7 +12,13 @@ fn open_at(screen: Phase) -> BrowserTab {
   // The browser itself moves a slider that has the focus, whatever is held with the arrow.
   if screen == :playing { tab.focus("Cover the meters") }
   if screen == :paused { tab.click("Pause") }
-  if screen == :report { pass_minutes(60) }
+  if screen == :report {
+    pass_minutes(60)
+
+    // This leaves the moment room to move either way.
+    tab.press("left")
+  }
+
   tab
 }
 
@@ -20,7 +26,7 @@ fn open_at(screen: Phase) -> BrowserTab {
 fn state_of(tab: BrowserTab) -> (Text, Text, Bool?) {
   gate = if tab.count(css(".gate")) > 0 { tab.value(css(".gate input")) } else { "" }
   is_muted = Loudspeaker.play.calls.last()?.args.is_muted
-  (text_at(tab, "button"), gate, is_muted)
+  (text_at(tab, "button, .moment"), gate, is_muted)
 }
 
 test "each key works on just its own screens, and never as part of a browser's shortcut" {
@@ -29,7 +35,7 @@ test "each key works on just its own screens, and never as part of a browser's s
     (Phase.welcome, "m"),
     (Phase.playing, "right left d h t m p"),
     (Phase.paused, "m p"),
-    (Phase.report, "m"),
+    (Phase.report, "right left m"),
   )
 
   tab = open_at(screen)
@@ -54,4 +60,19 @@ test "a held P pauses once, and carries on once" {
     tab.key_up("p")
     expect tab.is_visible("Carry on") == is_paused
   }
+}
+
+test "a held arrow keeps moving the moment, unless it was already down at eight o'clock" {
+  set_time_limit(120s)
+  tab = open_at(:playing)
+  tab.key_down("left")
+  pass_minutes(60)
+  tab.key_repeat("left")
+  tab.key_up("left")
+  expect text_at(tab, ".moment") == "8:00:00"
+
+  tab.key_down("left")
+  tab.key_repeat("left")
+  tab.key_up("left")
+  expect text_at(tab, ".moment") == "7:59:40"
 }

@@ -34,6 +34,43 @@ pub fn pass_minutes(minutes: Int) { wait(3s * minutes) }
 
 pub fn text_at(tab: BrowserTab, selector: Str) -> Text { tab.texts(css(selector)).join(" | ") }
 
+// Returns the report of a Monday that was played by ear, with no control touched.
+pub fn idle_report() -> BrowserTab {
+  tab = begin_monday_by_ear()
+  pass_minutes(60)
+  tab
+}
+
+// Returns the report of a Monday with the diesel started at 7:10, and the heaters postponed at
+// 7:11.
+pub fn diesel_report() -> BrowserTab {
+  tab = begin_monday()
+  pass_minutes(10)
+  tab.press("d")
+  pass_minutes(1)
+  tab.press("h")
+  pass_minutes(49)
+  tab
+}
+
+pub const idle_findings =
+  "The town clock is 67.56 s slow | In tune for 25% of the hour | 7 power cuts"
+
+// Moves a report's moment back to a time such as "7:16:00".
+pub fn look_at(tab: BrowserTab, time: Str) {
+  for _ in 0..360 {
+    if text_at(tab, ".moment") != time { tab.press("left") }
+  }
+
+  expect text_at(tab, ".moment") == time
+}
+
+// Returns what a report gives for one of the moment's figures.
+pub fn figure(tab: BrowserTab, name: Str) -> Text {
+  all = tab.texts(css(".figures > div"))
+  all.filter_map(it => it.strip_prefix("{name} ").map(rest => Text(rest))).join(" | ")
+}
+
 // Each pair is a minute, and where the gate is set then.
 const monday_plan = [
   (4, 64), (9, 56), (14, 68), (19, 74), (22, 62), (24, 56), (27, 70), (32, 56), (39, 80), (40, 100),

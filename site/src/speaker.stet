@@ -19,7 +19,8 @@ pub table Sample | label: Str         | pitch: F64 {
 pub var sample: Sample? = none
 pub var is_muted = false
 
-pub live heard = match game.phase {
+// This is what's going on in the hall. A report shows it without sounding it.
+pub live seen = match game.phase {
   :welcome if @sample is some(chosen) => Scene {
     rehearsal: game.island.evening,
     pitch: chosen.pitch,
@@ -28,6 +29,8 @@ pub live heard = match game.phase {
   :welcome | :paused => Scene {}
   :playing | :report => Scene.of(game.island)
 }
+
+live heard = if game.phase == :report { Scene { is_over: true } } else { @seen }
 
 pub fn start_or_stop(chosen: Sample) {
   Loudspeaker.switch_on()

@@ -9,8 +9,9 @@ import ./words
 
 const seconds_per_point = 5
 
-// The drawing's units are seconds across, and thousandths of a hertz down from 50.
-pub view Chart(grid: Grid, shows_trace: Bool) {
+// The pen is at `second`. The drawing's units are seconds across, and thousandths of a hertz down
+// from 50.
+pub view Chart(grid: Grid, second: Int, shows_trace: Bool) {
   live reach = if shows_trace { reach_of(grid.trace) } else { least_reach }
   live first_cut = Street.all[0].cut_below
 
@@ -37,8 +38,8 @@ pub view Chart(grid: Grid, shows_trace: Bool) {
             height="100%"
           />
         }
-        for second in 600..evenings.seconds_long by 600 {
-          <path class="rule" d="M {second} {-@reach} V {@reach}"/>
+        for mark in 600..evenings.seconds_long by 600 {
+          <path class="rule" d="M {mark} {-@reach} V {@reach}"/>
         }
         <path class="piano" d="M 0 0 H {evenings.seconds_long}"/>
         <path class="first-cut" d="M 0 {depth(@first_cut)} H {evenings.seconds_long}"/>
@@ -49,18 +50,16 @@ pub view Chart(grid: Grid, shows_trace: Bool) {
           {words.hertz(level, places: 0)}
         </span>
       }
-      for second in 600..evenings.seconds_long by 600 {
-        <span class="hour" style.left="{across(second)}%">{words.time_of_day(second)}</span>
+      for mark in 600..evenings.seconds_long by 600 {
+        <span class="hour" style.left="{across(mark)}%">{words.time_of_day(mark)}</span>
       }
       if not shows_trace { <p class="withheld">"The trace is kept until eight."</p> }
-      if not grid.is_over() {
-        <div class="pen" style.left="{across(grid.second())}%"></div>
-      }
+      <div class="pen" style.left="{across(second)}%"></div>
     </div>
     <ol class="diary" aria-label="Expected tonight">
       for i, happening in grid.evening.happenings() key i {
         if happening.notice is some(notice) {
-          <Entry happening={happening} notice={notice} second={grid.second()}/>
+          <Entry happening={happening} notice={notice} second={second}/>
         }
       }
     </ol>

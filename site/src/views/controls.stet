@@ -4,6 +4,7 @@ import widgets/shortcuts { KeyCaps }
 import ../game
 import ../rules/demand
 import ../rules/diesel { Diesel }
+import ../rules/grid { Grid }
 import ../rules/heaters { Heaters }
 import ./words
 
@@ -81,7 +82,7 @@ view DieselPanel() {
   </section>
 }
 
-fn diesel_state(engine: Diesel) -> Text {
+pub fn diesel_state(engine: Diesel) -> Text {
   match engine.engine {
     :warming(left) => "Warming up, {words.minutes(left)} to go"
     :running if engine.watts < diesel.full_watts => "Taking up the load"
@@ -102,9 +103,7 @@ view HeaterPanel() {
     <header>
       <h2><Icon name={icons.bath}/>"Heaters"</h2>
       <KeyCaps keys="h"/>
-      <strong>
-        {words.kilowatts(if @has_power { @tanks.watts() } else { 0 })}
-      </strong>
+      <strong>{words.kilowatts(heater_watts(game.island))}</strong>
     </header>
     <button
       class="lever"
@@ -114,9 +113,7 @@ view HeaterPanel() {
     >
       if @tanks.is_postponed { "Let them heat" } else { "Postpone them" }
     </button>
-    <p class="state" class.trouble={@is_too_cold or not @has_power}>
-      if @has_power { {heater_state(@tanks)} } else { "{demand.heater_street.title} is cut off" }
-    </p>
+    <p class="state" class.trouble={@is_too_cold or not @has_power}>{heater_state(game.island)}</p>
     <Reserve
       name="Hot water"
       left={@tanks.seconds_in_hand()}
@@ -126,7 +123,13 @@ view HeaterPanel() {
   </section>
 }
 
-fn heater_state(tanks: Heaters) -> Text {
+pub fn heater_watts(island: Grid) -> Int {
+  if island.is_lit(demand.heater_street) { island.heaters.watts() } else { 0 }
+}
+
+pub fn heater_state(island: Grid) -> Text {
+  tanks = island.heaters
+  if not island.is_lit(demand.heater_street) { return "{demand.heater_street.title} is cut off" }
   if tanks.is_postponed { return "Off, and cooling" }
   if not tanks.can_be_postponed() { return "Too cold to wait" }
   if tanks.is_catching_up() { "Catching up" } else { "Keeping the baths hot" }

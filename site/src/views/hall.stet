@@ -9,10 +9,10 @@ import ./furniture { Piano, Refrigerator, Walls }
 import ./singers { Figure }
 
 pub view Hall() {
-  live heard = speaker.heard
-  live is_rehearsing = @heard.rehearsal is not none
+  live seen = speaker.seen
+  live is_rehearsing = @seen.rehearsal is not none
   live is_dark = not game.island.is_lit(:hall)
-  live frequency = (@heard.pitch * F64(mains.nominal)).round().to_int_clamped()
+  live frequency = (@seen.pitch * F64(mains.nominal)).round().to_int_clamped()
   live tuning = verdict.tuning(@frequency)
 
   // Someone who's playing by ear can see that the choir is unhappy, but not which way it has gone.
@@ -27,12 +27,12 @@ pub view Hall() {
     >
       <Walls/>
       <Blackboard cents={@cents} shows_choir={not game.is_covered and not @is_dark}/>
-      <Refrigerator is_humming={@heard.is_hall_lit}/>
+      <Refrigerator is_humming={@seen.is_hall_lit}/>
       <Piano is_playing={@is_rehearsing} is_glaring={@tuning != :in_tune}/>
       for singer in singers.choir {
         <Figure
           singer={singer}
-          vowel={vowel_of(@heard, singer.part)}
+          vowel={vowel_of(@seen, singer.part)}
           tuning={@tuning}
           lift={@cents / 12}
         />
@@ -62,10 +62,10 @@ table complaint(tuning: Tuning, is_by_ear: Bool) -> Str {
   _     | false => "“Sharp! Come down from there!”"
 }
 
-fn vowel_of(heard: Scene, part: Part) -> Vowel? {
-  if not heard.is_hall_lit { return none }
-  songs.round_for(try heard.rehearsal)
-    .tone_at(part, heard.seconds else songs.all_singing_seconds)?.vowel
+fn vowel_of(seen: Scene, part: Part) -> Vowel? {
+  if not seen.is_hall_lit { return none }
+  songs.round_for(try seen.rehearsal)
+    .tone_at(part, seen.seconds else songs.all_singing_seconds)?.vowel
 }
 
 view Blackboard(cents: Int, shows_choir: Bool) {

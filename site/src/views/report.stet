@@ -6,6 +6,7 @@ import ../rules/mains
 import ../rules/verdict { Verdict }
 import ./chart { Chart }
 import ./clock_face { ClockFace }
+import ./looking_back { LookingBack }
 import ./stars { Stars }
 import ./words
 
@@ -36,7 +37,8 @@ pub view Report(grid: Grid) {
         }
       </div>
     </header>
-    <Chart grid={grid} shows_trace={true}/>
+    <Chart grid={grid} second={game.moment} shows_trace={true}/>
+    <LookingBack/>
     <div class="findings">
       <ClockFinding grid={grid} is_met={@outcome.meets(:clock)}/>
       <Finding

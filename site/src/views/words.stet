@@ -5,6 +5,10 @@ import ../rules/verdict
 // The seconds are counted from seven o'clock.
 pub fn time_of_day(second: Int) -> Text { "{7 + second / 3600}:{(second / 60 % 60).zero_pad(2)}" }
 
+pub fn time_to_the_second(second: Int) -> Text {
+  "{time_of_day(second)}:{(second % 60).zero_pad(2)}"
+}
+
 pub fn kilowatts(watts: Int) -> Text { "{(watts + 500) / 1000} kW" }
 
 // This rounds up, so that it says 0 only when there's no time left.
@@ -28,6 +32,7 @@ pub fn clock_error(ms: Int) -> Text {
 
 expect [-61_020, 0, 20].map(clock_error) == ["61.02 s slow", "dead right", "0.02 s fast"]
 expect [0, 59, 540, 3600].map(time_of_day) == ["7:00", "7:00", "7:09", "8:00"]
+expect [0, 979, 3600].map(time_to_the_second) == ["7:00:00", "7:16:19", "8:00:00"]
 expect [499, 500, 56_000].map(kilowatts) == ["0 kW", "1 kW", "56 kW"]
 expect [0, 1, 60, 61].map(minutes) == ["0 min", "1 min", "1 min", "2 min"]
 

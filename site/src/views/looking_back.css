@@ -1,0 +1,19 @@
+.looking-back { gap: 0.3rem; padding-block: 0.5rem; }
+.looking-back > header { flex-wrap: wrap; gap: 0.4rem 0.8rem; }
+.moment { margin: 0; color: var(--lamp); font-size: 1.4rem; }
+.hint { display: flex; align-items: center; gap: 0.4rem; margin: 0; color: var(--faint); font-size: 0.8rem; }
+
+/* No column's width depends on its figure, so nothing shifts during a drag. */
+.figures { display: grid; grid-template-columns: 5fr 3fr 3fr 4fr 3fr 7fr 3fr 6fr 4fr 5fr; gap: 0.3rem 0.5rem; margin: 0; }
+.figures > div { min-width: 0; line-height: 1.3; }
+dt, .note { color: var(--faint); font-size: 0.8rem; font-weight: 400; }
+dd { margin: 0; font-weight: 700; }
+
+@media (max-width: 70rem) {
+  .figures { grid-template-columns: repeat(4, 1fr); grid-auto-flow: dense; }
+}
+
+@media (max-width: 44rem) {
+  .figures { grid-template-columns: repeat(2, 1fr); }
+  .hint :global(kbd) { display: none; }
+}

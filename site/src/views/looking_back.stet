@@ -1,0 +1,61 @@
+// The moment that a report is looking back at, and the figures as they stood then.
+import widgets/shortcuts { KeyCaps }
+import ../game
+import ../rules/diesel { Diesel }
+import ./controls
+import ./words
+
+pub view LookingBack() {
+  <section class="panel looking-back" aria-label="Looking back">
+    <header>
+      <h3 class="moment">{words.time_to_the_second(game.moment)}</h3>
+      <p class="hint">
+        "Choose a moment on the strip" <KeyCaps keys="left"/><KeyCaps keys="right"/>
+      </p>
+    </header>
+    <Figures/>
+  </section>
+}
+
+view Figures() {
+  live island = game.island
+
+  <dl class="figures">
+    <Figure
+      name="Pitch"
+      value={words.hertz(@island.frequency)}
+      note={words.pitch(@island.frequency)}
+    />
+    <Figure name="Supply" value={words.kilowatts(@island.supply())}/>
+    <Figure name="Demand" value={words.kilowatts(@island.demand())}/>
+    <Figure name="Gate setting" value="{@island.hydro.setting}%"/>
+    <Figure name="Pond" value="{@island.hydro.pond_percent()}%"/>
+    <Figure
+      name="Diesel"
+      value={words.kilowatts(@island.diesel.watts)}
+      note={diesel_note(@island.diesel)}
+    />
+    <Figure name="Fuel" value={words.minutes(@island.diesel.fuel_seconds)}/>
+    <Figure
+      name="Heaters"
+      value={words.kilowatts(controls.heater_watts(@island))}
+      note={controls.heater_state(@island)}
+    />
+    <Figure name="Hot water" value={words.minutes(@island.heaters.seconds_in_hand())}/>
+    <Figure name="Town clock" value={words.clock_error(@island.clock_error_ms())}/>
+  </dl>
+}
+
+// The control's own words for an idle diesel are an offer of 40 kW, which would read as a figure.
+fn diesel_note(engine: Diesel) -> Text {
+  is_idle = not engine.is_on() and engine.watts == 0 and engine.fuel_seconds > 0
+  if is_idle { "Stopped" } else { controls.diesel_state(engine) }
+}
+
+view Figure(name: Str, value: Str, note: Str? = none) {
+  <div class.noted={note is not none}>
+    <dt>{name}</dt>
+    <dd>{value}</dd>
+    if note is some(text) { <dd class="note">{text}</dd> }
+  </div>
+}
