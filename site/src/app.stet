@@ -22,7 +22,7 @@ view Page() {
     match game.phase {
       :welcome => <Welcome/>
       :playing | :paused => {
-        <Chart grid={game.island} second={game.island.second()} shows_trace={not game.is_covered}/>
+        <Chart grid={game.island} shows_trace={not game.is_covered}/>
         <div class="desk"><Meters/><Controls/><PostedOrder/></div>
       }
       :report => <Report grid={game.played.grid}/>

@@ -56,13 +56,22 @@ pub fn diesel_report() -> BrowserTab {
 pub const idle_findings =
   "The town clock is 67.56 s slow | In tune for 25% of the hour | 7 power cuts"
 
-// Moves a report's moment back to a time such as "7:16:00".
+// Clicks on a report's strip, at a time such as "7:16:00".
 pub fn look_at(tab: BrowserTab, time: Str) {
-  for _ in 0..360 {
-    if text_at(tab, ".moment") != time { tab.press("left") }
-  }
-
+  parts = time.split(':').list().filter_map(part => part.to_int())
+  point_at_second(tab, (parts[0] - 7) * 3600 + parts[1] * 60 + parts[2])
+  tab.pointer_down()
+  tab.pointer_up()
   expect text_at(tab, ".moment") == time
+}
+
+pub fn point_at_second(tab: BrowserTab, second: Int) {
+  tab.point_at(css(".scrubber"), along_the_plot(tab, second), 30.0)
+}
+
+// Returns how many pixels along the pitch's plot a second is.
+pub fn along_the_plot(tab: BrowserTab, second: Int) -> F64 {
+  tab.bounding_box(css(".plot")).width * F64(second) / 3600.0
 }
 
 // Returns what a report gives for one of the moment's figures.

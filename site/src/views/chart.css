@@ -1,4 +1,4 @@
-.chart { padding: 0.5rem 0.9rem 0.2rem 3.2rem; font-size: 0.75rem; --green-band: #7fbf8e55; --red-band: #a8321f1c; }
+.chart { position: relative; padding: 0.5rem 0.9rem 0.2rem 3.2rem; font-size: 0.75rem; --green-band: #7fbf8e55; --red-band: #a8321f1c; }
 .plot { position: relative; height: var(--plot-height, clamp(4.5rem, 100dvh - 42rem, 10rem)); }
 svg { display: block; width: 100%; height: 100%; }
 svg * { vector-effect: non-scaling-stroke; }
@@ -20,7 +20,7 @@ svg * { vector-effect: non-scaling-stroke; }
 li { margin: 0; padding-top: 0.1rem; border-top: 0.35rem solid #c79a45; }
 li.current { border-color: var(--red-ink); color: var(--red-ink); }
 
-.key { display: flex; flex-wrap: wrap; justify-content: end; gap: 0 1.2em; margin: 0; color: var(--pencil); line-height: 1.3; }
+.key { position: relative; display: flex; flex-wrap: wrap; justify-content: end; gap: 0 1.2em; margin: 0; color: var(--pencil); line-height: 1.3; }
 .key span { display: flex; align-items: center; gap: 0.4em; }
 .key span::before { content: ""; width: 1.6em; height: 0.9em; }
 .key .green-band::before { background: var(--green-band); }
@@ -33,7 +33,7 @@ li.current { border-color: var(--red-ink); color: var(--red-ink); }
 }
 
 @media (max-width: 44rem) {
-  .chart { padding-left: 2.4rem; font-size: 0.65rem; }
+  .chart { position: relative; padding-left: 2.4rem; font-size: 0.65rem; }
   .plot { height: var(--plot-height, 3.5rem); }
   .diary { height: 1.4rem; }
   .notice { display: none; }

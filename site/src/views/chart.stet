@@ -1,6 +1,6 @@
 // The recorder's paper strip. It has the pitch so far, and below that what's expected tonight.
 import ../rules/demand { Happening }
-import ../rules/evenings
+import ../rules/evenings { Evening }
 import ../rules/grid { Grid }
 import ../rules/mains { hertz, nominal }
 import ../rules/protection { Street }
@@ -9,66 +9,84 @@ import ./words
 
 const seconds_per_point = 5
 
-// The pen is at `second`. The drawing's units are seconds across, and thousandths of a hertz down
-// from 50.
-pub view Chart(grid: Grid, second: Int, shows_trace: Bool) {
+// This is the strip during play. A report's is made from the same parts.
+pub view Chart(grid: Grid, shows_trace: Bool) {
+  <Paper>
+    <Plot grid={grid} shows_trace={shows_trace}><Pen second={grid.second()}/></Plot>
+    <Diary evening={grid.evening} second={grid.second()}/>
+    <Key/>
+  </Paper>
+}
+
+pub view Paper(children: view()) {
+  <section class="chart paper" aria-label="The pitch trace">children()</section>
+}
+
+// The drawing's units are seconds across, and thousandths of a hertz down from 50.
+pub view Plot(grid: Grid, shows_trace: Bool, children: view()) {
   live reach = if shows_trace { reach_of(grid.trace) } else { least_reach }
   live first_cut = Street.all[0].cut_below
 
-  <section class="chart paper" aria-label="The pitch trace">
-    <div class="plot">
-      <svg
-        viewBox="0 {-@reach} {evenings.seconds_long} {2 * @reach}"
-        preserveAspectRatio="none"
-        role="img"
-        aria-label="The pitch since seven o'clock"
-      >
+  <div class="plot">
+    <svg
+      viewBox="0 {-@reach} {evenings.seconds_long} {2 * @reach}"
+      preserveAspectRatio="none"
+      role="img"
+      aria-label="The pitch since seven o'clock"
+    >
+      <rect
+        class="in-tune"
+        y={depth(nominal + in_tune_within)}
+        width="100%"
+        height={2 * depth(nominal - in_tune_within)}
+      />
+      for i, outage in grid.outages key i {
         <rect
-          class="in-tune"
-          y={depth(nominal + in_tune_within)}
-          width="100%"
-          height={2 * depth(nominal - in_tune_within)}
+          class="outage"
+          x={outage.from}
+          y={-@reach}
+          width={(outage.until else grid.second()) - outage.from}
+          height="100%"
         />
-        for i, outage in grid.outages key i {
-          <rect
-            class="outage"
-            x={outage.from}
-            y={-@reach}
-            width={(outage.until else grid.second()) - outage.from}
-            height="100%"
-          />
-        }
-        for mark in 600..evenings.seconds_long by 600 {
-          <path class="rule" d="M {mark} {-@reach} V {@reach}"/>
-        }
-        <path class="piano" d="M 0 0 H {evenings.seconds_long}"/>
-        <path class="first-cut" d="M 0 {depth(@first_cut)} H {evenings.seconds_long}"/>
-        if shows_trace { <polyline class="trace" points={points(grid)}/> }
-      </svg>
-      for level in labeled_levels(@reach) {
-        <span class="level" style.top="{50 + depth(level) * 50 / @reach}%">
-          {words.hertz(level, places: 0)}
-        </span>
       }
-      for mark in 600..evenings.seconds_long by 600 {
-        <span class="hour" style.left="{across(mark)}%">{words.time_of_day(mark)}</span>
+      for second in 600..evenings.seconds_long by 600 {
+        <path class="rule" d="M {second} {-@reach} V {@reach}"/>
       }
-      if not shows_trace { <p class="withheld">"The trace is kept until eight."</p> }
-      <div class="pen" style.left="{across(second)}%"></div>
-    </div>
-    <ol class="diary" aria-label="Expected tonight">
-      for i, happening in grid.evening.happenings() key i {
-        if happening.notice is some(notice) {
-          <Entry happening={happening} notice={notice} second={second}/>
-        }
+      <path class="piano" d="M 0 0 H {evenings.seconds_long}"/>
+      <path class="first-cut" d="M 0 {depth(@first_cut)} H {evenings.seconds_long}"/>
+      if shows_trace { <polyline class="trace" points={points(grid)}/> }
+    </svg>
+    for level in labeled_levels(@reach) {
+      <span class="level" style.top="{50 + depth(level) * 50 / @reach}%">
+        {words.hertz(level, places: 0)}
+      </span>
+    }
+    for second in 600..evenings.seconds_long by 600 {
+      <span class="hour" style.left="{across(second)}%">{words.time_of_day(second)}</span>
+    }
+    if not shows_trace { <p class="withheld">"The trace is kept until eight."</p> }
+    children()
+  </div>
+}
+
+pub view Pen(second: Int, ...div) {<div class="pen" style.left="{across(second)}%" ...></div>}
+
+pub view Diary(evening: Evening, second: Int) {
+  <ol class="diary" aria-label="Expected tonight">
+    for i, happening in evening.happenings() key i {
+      if happening.notice is some(notice) {
+        <Entry happening={happening} notice={notice} second={second}/>
       }
-    </ol>
-    <p class="key">
-      <span class="green-band">"In tune"</span>
-      <span class="dashed-line">"Cuts start below"</span>
-      <span class="red-band">"Street cut off"</span>
-    </p>
-  </section>
+    }
+  </ol>
+}
+
+pub view Key() {
+  <p class="key">
+    <span class="green-band">"In tune"</span>
+    <span class="dashed-line">"Cuts start below"</span>
+    <span class="red-band">"Street cut off"</span>
+  </p>
 }
 
 view Entry(happening: Happening, notice: Str, second: Int) {

@@ -4,10 +4,10 @@ import ../rules/evenings { Evening }
 import ../rules/grid { Grid, Outage }
 import ../rules/mains
 import ../rules/verdict { Verdict }
-import ./chart { Chart }
 import ./clock_face { ClockFace }
 import ./looking_back { LookingBack }
 import ./stars { Stars }
+import ./strip { Strip }
 import ./words
 
 const cycles_due = evenings.seconds_long * mains.nominal / mains.hertz
@@ -37,7 +37,7 @@ pub view Report(grid: Grid) {
         }
       </div>
     </header>
-    <Chart grid={grid} second={game.moment} shows_trace={true}/>
+    <Strip grid={grid}/>
     <LookingBack/>
     <div class="findings">
       <ClockFinding grid={grid} is_met={@outcome.meets(:clock)}/>

@@ -1,0 +1,75 @@
+// A report's strip, on which a moment can be chosen.
+import ../game { moment_step }
+import ../rules/evenings
+import ../rules/grid { Grid }
+import ./chart { Diary, Key, Paper, Pen, Plot }
+import ./words
+
+pub view Strip(grid: Grid) {
+  <Paper>
+    <Scrubber>
+      <div class="plots">
+        <Plot grid={grid} shows_trace={true}/>
+        <Pen
+          second={game.moment}
+          class="handle"
+          role="slider"
+          tabindex="0"
+          aria-label="The moment"
+          aria-valuemin="0"
+          aria-valuemax={evenings.seconds_long}
+          aria-valuenow={game.moment}
+          aria-valuetext={words.time_to_the_second(game.moment)}
+        />
+      </div>
+      <Diary evening={grid.evening} second={game.moment}/>
+    </Scrubber>
+    <Key/>
+  </Paper>
+}
+
+// A drag remembers what it last chose, so that a trembling hand doesn't hold up someone listening.
+data Drag { pointer: Int, from_x: F64, from_y: F64, chosen: Int? = none }
+
+// This is exactly as wide as the hour.
+view Scrubber(children: view()) {
+  var drag: Drag? = none
+
+  fn press(event: PointerEvent) {
+    if event.button != 0 { return }
+    @drag = Drag { pointer: event.id, from_x: event.client_x, from_y: event.client_y }
+    follow(event, is_lifted: false)
+  }
+
+  fn follow(event: PointerEvent, is_lifted: Bool) {
+    held = @drag else return
+    if held.pointer != event.id { return }
+
+    // A finger may only mean to scroll the page, until it moves along the strip or is lifted.
+    is_along = (event.client_x - held.from_x).abs() > (event.client_y - held.from_y).abs()
+    if event.touch and held.chosen is none and not is_along and not is_lifted { return }
+
+    second = nearest_moment(event.x / event.width)
+    if held.chosen != second { game.look_at(second) }
+    @drag = if is_lifted { none } else { Drag { ..held, chosen: second } }
+  }
+
+  <div
+    class="scrubber"
+    on.pointerdown={press(event)}
+    on.pointermove={follow(event, is_lifted: false)}
+    on.pointerup={follow(event, is_lifted: true)}
+    on.pointercancel={@drag = none}
+  >
+    children()
+  </div>
+}
+
+// A drag may go past either end of the hour.
+fn nearest_moment(share: F64) -> Int {
+  steps = evenings.seconds_long / moment_step
+  (share * F64(steps)).round().to_int_clamped(0, steps) * moment_step
+}
+
+expect [-50.0, 4.9, 5.1, 964.0, 3596.0, 4000.0].map(second => nearest_moment(second / 3600.0))
+  == [0, 0, 10, 960, 3600, 3600]
