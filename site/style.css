@@ -47,6 +47,7 @@ dialog { background: var(--enamel); }
 /* In a short window the pictures give way, so that the controls stay in sight. */
 @media (min-width: 70.01rem) {
   .stage { width: clamp(50rem, (100dvh - 24.5rem) * 3.9, 100%); margin-inline: auto; }
+  .report-screen .stage { width: clamp(50rem, (100dvh - 35rem) * 3.9, 100%); }
 }
 
 .stage figure { position: relative; margin: 0; border-radius: var(--radius); overflow: hidden; }
@@ -91,7 +92,7 @@ dialog { background: var(--enamel); }
 @media (max-width: 44rem) {
   :root { --gutter: 0.4rem; }
   .stage { grid-template-columns: 1fr; }
-  main:not(.welcome-screen) .hall > svg { height: 10rem; }
+  main:not(.welcome-screen, .report-screen) .hall > svg { height: 10rem; }
   main { padding-inline: var(--gutter); }
   .panel { gap: 0.25rem; padding: 0.4rem 0.6rem; }
 }

@@ -25,7 +25,7 @@ view Page() {
         <Chart grid={game.island} shows_trace={not game.is_covered}/>
         <div class="desk"><Meters/><Controls/><PostedOrder/></div>
       }
-      :report => <Report grid={game.played.grid}/>
+      :report => <Report played={game.played}/>
     }
     if game.phase == :paused { <Paused/> }
   </main>

@@ -1,5 +1,6 @@
 // An evening as far as it has been played, with every moment of it kept. Nothing is replayed to go
 // back to one, so that takes no longer for all the moves that were made.
+import ./causes { Cause }
 import ./evenings { Evening }
 import ./grid { Grid, Order, Still }
 
@@ -8,8 +9,18 @@ pub type Recording {
 
   // There's one for each second that has begun, taken before any move was made in it.
   stills: List<Still>,
+
+  // There's one for each second that has ended.
+  pub readonly causes: List<Cause>,
 }
-  claim @stills.size == @grid.trace.size + 1
+  claim @stills.size == @grid.trace.size + 1 and @causes.size == @grid.trace.size
+  // The supply and demand that are drawn for a second account for which way the pitch went in it.
+  claim every second, cause in @causes {
+    (before, after) = (@stills[second].whole.frequency, @stills[second + 1].whole.frequency)
+    (after <= before or cause.supply > cause.demand)
+      and (after >= before or cause.supply < cause.demand)
+  }
+  claim @stills[@causes.size].whole.frequency == @grid.frequency
   claim every second, still in @stills {
     still.whole.trace.size == second and @grid.goes_on_from(still.whole)
   }
@@ -25,11 +36,11 @@ pub fn Recording.new(evening: Evening) -> Recording {
   claim result.grid == Grid(evening) and result.moment(0) == result.grid
 
   grid = Grid(evening)
-  Recording { grid, stills: [grid.still()] }
+  Recording { grid, stills: [grid.still()], causes: [] }
 }
 
 pub fn Recording.obey(edit self, order: Order) {
-  claim @grid == after_order(old @grid, order)
+  claim @grid == after_order(old @grid, order) and @causes == old @causes
 
   @grid.obey(order)
 }
@@ -39,7 +50,9 @@ pub fn Recording.run_for_a_second(edit self) {
 
   claim @grid == after_a_second(old @grid)
   claim @moment(@grid.second()) == @grid
+  claim @causes == old @causes + [Cause.of(old @grid)]
 
+  @causes.push(Cause.of(@grid))
   @grid.run_for_a_second()
   @stills.push(@grid.still())
 }
@@ -56,10 +69,10 @@ pub fn Recording.at(self, second: Int) -> Grid {
 pub fn Recording.up_to(self, second: Int) -> Recording {
   require 0 <= second <= @grid.second()
 
-  claim result.grid == @moment(second)
+  claim result.grid == @moment(second) and result.causes == @causes[..second]
   claim every earlier in 0..=second { result.moment(earlier) == @moment(earlier) }
 
-  Recording { grid: @at(second), stills: @stills[..second + 1] }
+  Recording { grid: @at(second), stills: @stills[..second + 1], causes: @causes[..second] }
 }
 
 // These two let a claim say that what happens next depends on the grid and the order alone.

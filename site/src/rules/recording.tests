@@ -47,7 +47,8 @@ test "the same moves, made again from any moment, end the same way" (
   first.play(seconds)
   var again = first.up_to(from)
   again.play(seconds[from..])
-  expect again.grid == first.grid and again.at(from / 2) == first.at(from / 2)
+  expect again.grid == first.grid and again.causes == first.causes
+  expect again.at(from / 2) == first.at(from / 2)
 }
 
 test "a cut that ended later is still going on at a moment within it" {

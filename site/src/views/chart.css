@@ -21,8 +21,8 @@ li { margin: 0; padding-top: 0.1rem; border-top: 0.35rem solid #c79a45; }
 li.current { border-color: var(--red-ink); color: var(--red-ink); }
 
 .key { position: relative; display: flex; flex-wrap: wrap; justify-content: end; gap: 0 1.2em; margin: 0; color: var(--pencil); line-height: 1.3; }
-.key span { display: flex; align-items: center; gap: 0.4em; }
-.key span::before { content: ""; width: 1.6em; height: 0.9em; }
+.key :global(span) { display: flex; align-items: center; gap: 0.4em; }
+.key :global(span)::before { content: ""; width: 1.6em; height: 0.9em; }
 .key .green-band::before { background: var(--green-band); }
 .key .red-band::before { background: var(--red-band); }
 .key .dashed-line::before { height: 0; border-top: 1px dashed var(--red-ink); }
@@ -33,7 +33,7 @@ li.current { border-color: var(--red-ink); color: var(--red-ink); }
 }
 
 @media (max-width: 44rem) {
-  .chart { position: relative; padding-left: 2.4rem; font-size: 0.65rem; }
+  .chart { position: relative; padding-left: var(--narrow-margin, 2.4rem); font-size: 0.65rem; }
   .plot { height: var(--plot-height, 3.5rem); }
   .diary { height: 1.4rem; }
   .notice { display: none; }

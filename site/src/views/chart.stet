@@ -7,7 +7,7 @@ import ../rules/protection { Street }
 import ../rules/verdict { in_tune_within }
 import ./words
 
-const seconds_per_point = 5
+pub const seconds_per_point = 5
 
 // This is the strip during play. A report's is made from the same parts.
 pub view Chart(grid: Grid, shows_trace: Bool) {
@@ -81,11 +81,12 @@ pub view Diary(evening: Evening, second: Int) {
   </ol>
 }
 
-pub view Key() {
+pub view Key(children: view()) {
   <p class="key">
     <span class="green-band">"In tune"</span>
     <span class="dashed-line">"Cuts start below"</span>
     <span class="red-band">"Street cut off"</span>
+    children()
   </p>
 }
 
@@ -101,7 +102,7 @@ view Entry(happening: Happening, notice: Str, second: Int) {
   </li>
 }
 
-fn across(seconds: Int) -> F64 { F64(seconds * 100) / F64(evenings.seconds_long) }
+pub fn across(seconds: Int) -> F64 { F64(seconds * 100) / F64(evenings.seconds_long) }
 
 fn depth(frequency: Int) -> Int { (nominal - frequency) * 1000 / hertz }
 

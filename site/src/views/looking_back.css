@@ -4,16 +4,16 @@
 .hint { display: flex; align-items: center; gap: 0.4rem; margin: 0; color: var(--faint); font-size: 0.8rem; }
 
 /* No column's width depends on its figure, so nothing shifts during a drag. */
-.figures { display: grid; grid-template-columns: 5fr 3fr 3fr 4fr 3fr 7fr 3fr 6fr 4fr 5fr; gap: 0.3rem 0.5rem; margin: 0; }
+.figures { display: grid; grid-template-columns: 5fr 5fr 3fr 3fr 4fr 3fr 7fr 3fr 6fr 3fr; gap: 0.3rem 0.5rem; margin: 0; }
 .figures > div { min-width: 0; line-height: 1.3; }
 dt, .note { color: var(--faint); font-size: 0.8rem; font-weight: 400; }
 dd { margin: 0; font-weight: 700; }
 
 @media (max-width: 70rem) {
-  .figures { grid-template-columns: repeat(4, 1fr); grid-auto-flow: dense; }
+  .figures { grid-template-columns: 4fr 5fr 3fr 5fr 3fr; }
 }
 
 @media (max-width: 44rem) {
-  .figures { grid-template-columns: repeat(2, 1fr); }
+  .figures { grid-template-columns: 3fr 2fr; }
   .hint :global(kbd) { display: none; }
 }

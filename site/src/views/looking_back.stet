@@ -26,6 +26,7 @@ view Figures() {
       value={words.hertz(@island.frequency)}
       note={words.pitch(@island.frequency)}
     />
+    <Figure name="Town clock" value={words.clock_error(@island.clock_error_ms())}/>
     <Figure name="Supply" value={words.kilowatts(@island.supply())}/>
     <Figure name="Demand" value={words.kilowatts(@island.demand())}/>
     <Figure name="Gate setting" value="{@island.hydro.setting}%"/>
@@ -42,7 +43,6 @@ view Figures() {
       note={controls.heater_state(@island)}
     />
     <Figure name="Hot water" value={words.minutes(@island.heaters.seconds_in_hand())}/>
-    <Figure name="Town clock" value={words.clock_error(@island.clock_error_ms())}/>
   </dl>
 }
 
@@ -53,7 +53,7 @@ fn diesel_note(engine: Diesel) -> Text {
 }
 
 view Figure(name: Str, value: Str, note: Str? = none) {
-  <div class.noted={note is not none}>
+  <div>
     <dt>{name}</dt>
     <dd>{value}</dd>
     if note is some(text) { <dd class="note">{text}</dd> }

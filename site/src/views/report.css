@@ -1,4 +1,4 @@
-.report { display: grid; grid-template-columns: minmax(0, 1fr); gap: var(--gutter); --plot-height: 8.5rem; }
+.report { display: grid; grid-template-columns: minmax(0, 1fr); gap: var(--gutter); --plot-height: 6.5rem; --narrow-margin: 2.9rem; }
 .report > header { display: flex; flex-wrap: wrap; align-items: center; gap: 0.4rem 0.8rem; }
 .headline { display: flex; align-items: center; gap: 0.8rem; font-size: 1.6rem; }
 h2 { margin: 0; font-size: inherit; outline: none; }

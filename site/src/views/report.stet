@@ -3,6 +3,7 @@ import ../game
 import ../rules/evenings { Evening }
 import ../rules/grid { Grid, Outage }
 import ../rules/mains
+import ../rules/recording { Recording }
 import ../rules/verdict { Verdict }
 import ./clock_face { ClockFace }
 import ./looking_back { LookingBack }
@@ -19,8 +20,9 @@ table headline(stars: Int) -> Str {
   else => "The pianist would like a word."
 }
 
-pub view Report(grid: Grid) {
-  live outcome = Verdict.of(grid)
+pub view Report(played: Recording) {
+  live grid = played.grid
+  live outcome = Verdict.of(@grid)
 
   <section class="report" aria-label="The evening's report">
     <header>
@@ -31,26 +33,26 @@ pub view Report(grid: Grid) {
       </div>
       if not game.has_looked { <span class="badge primary">"All by ear"</span> }
       <div class="onward">
-        <button on.click={game.choose(grid.evening)}>"Play {grid.evening.day} again"</button>
-        if Evening.all.get(Int(grid.evening) + 1) is some(next) {
+        <button on.click={game.choose(@grid.evening)}>"Play {@grid.evening.day} again"</button>
+        if Evening.all.get(Int(@grid.evening) + 1) is some(next) {
           <button class="primary" on.click={game.choose(next)}>"On to {next.day}"</button>
         }
       </div>
     </header>
-    <Strip grid={grid}/>
+    <Strip played={played}/>
     <LookingBack/>
     <div class="findings">
-      <ClockFinding grid={grid} is_met={@outcome.meets(:clock)}/>
+      <ClockFinding grid={@grid} is_met={@outcome.meets(:clock)}/>
       <Finding
         title="In tune for {@outcome.in_tune_percent}% of the hour"
         goal="{verdict.in_tune_goal_percent}% or more in the green band"
         is_met={@outcome.meets(:choir)}
       >
-        (lowest, highest) = grid.extremes()
+        (lowest, highest) = @grid.extremes()
         <p>"Lowest: {extreme(lowest)}"</p>
         <p>"Highest: {extreme(highest)}"</p>
       </Finding>
-      <LightsFinding outages={grid.outages} is_met={@outcome.meets(:lights)}/>
+      <LightsFinding outages={@grid.outages} is_met={@outcome.meets(:lights)}/>
     </div>
   </section>
 }

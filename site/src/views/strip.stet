@@ -1,15 +1,18 @@
 // A report's strip, on which a moment can be chosen.
 import ../game { moment_step }
 import ../rules/evenings
-import ../rules/grid { Grid }
+import ../rules/recording { Recording }
+import ./causes { CausesKey, Power, Switches, Unannounced }
 import ./chart { Diary, Key, Paper, Pen, Plot }
 import ./words
 
-pub view Strip(grid: Grid) {
+pub view Strip(played: Recording) {
   <Paper>
     <Scrubber>
       <div class="plots">
-        <Plot grid={grid} shows_trace={true}/>
+        <Plot grid={played.grid} shows_trace={true}/>
+        <Power played={played}/>
+        <Switches causes={played.causes}/>
         <Pen
           second={game.moment}
           class="handle"
@@ -22,9 +25,10 @@ pub view Strip(grid: Grid) {
           aria-valuetext={words.time_to_the_second(game.moment)}
         />
       </div>
-      <Diary evening={grid.evening} second={game.moment}/>
+      <Diary evening={played.grid.evening} second={game.moment}/>
+      <Unannounced evening={played.grid.evening} second={game.moment}/>
     </Scrubber>
-    <Key/>
+    <Key><CausesKey/></Key>
   </Paper>
 }
 
