@@ -26,4 +26,10 @@ pub fn Piano.follow(edit self, part: Part, tone: Tone?, seconds: F64) {
   }
 }
 
+// Without this, a drag along the strip would pile up every chord that it passed.
+pub fn Piano.let_go(edit self) {
+  @strings.damp()
+  @held.fill(none)
+}
+
 pub fn Piano.play(edit self, edit mix: [F64]) { @strings.ring(edit mix) }

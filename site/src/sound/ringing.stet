@@ -18,6 +18,10 @@ pub fn Ringing.strike(edit self, hertz: F64, level: F64, fade_seconds: F64, held
   @waves.push(Wave { x: level, y: 0.0, cos: angle.cos(), sin: angle.sin(), fade_seconds, held_for })
 }
 
+pub fn Ringing.damp(edit self) {
+  for edit wave in @waves { wave.held_for = 0.0 }
+}
+
 pub fn Ringing.ring(edit self, edit mix: [F64]) {
   for edit wave in @waves { wave.ring(edit mix, @step) }
   @waves.retain(wave => wave.x.abs() + wave.y.abs() > inaudible)

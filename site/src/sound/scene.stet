@@ -22,6 +22,10 @@ pub data Scene {
   // The diesel's speed, as a share of its usual one.
   diesel_speed: F64 = 0.0,
   is_over: Bool = false,
+
+  // This changes whenever the island gets to a moment other than by running up to it. It's a count
+  // and not a flag, since the synthesizer may be sent only the latest of several scenes.
+  jumps: Int = 0,
 }
 
 pub fn Scene.of(grid: Grid) -> Scene {

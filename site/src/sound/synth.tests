@@ -179,3 +179,41 @@ test "the closing bell rings once, though muting and unmuting send its scene aga
   struck = peak(synth.hear(Scene { is_over: true }))
   expect peak(synth.hear(Scene { is_over: true })) < struck / 2.0
 }
+
+test "a jump sounds no breaker and no bell, though time that runs on from it does" {
+  (landing, next) = each(
+    (Scene { ..rehearsing, dark_streets: 4 }, Scene { ..rehearsing, dark_streets: 5 }),
+    (Scene { ..rehearsing, seconds: 179.95 }, Scene { is_over: true }),
+  )
+
+  // The first is a jump to what would have been struck, and the second runs into it after a jump.
+  for (scenes, is_struck) in [([next, next], false), ([landing, next], true)] {
+    var synth = Synth(F64(rate))
+    synth.follow(rehearsing)
+    for scene in scenes { synth.follow(Scene { ..scene, jumps: 1 }) }
+    var rung = List.filled(128, 0.0)
+    synth.ironwork.ring(edit rung)
+    expect (peak(rung) > 0.0) == is_struck
+  }
+}
+
+test "the music follows even a short jump" {
+  var synth = Synth(F64(rate))
+  _ = synth.hear(rehearsing)
+  synth.follow(Scene { ..rehearsing, seconds: 0.75, jumps: 1 })
+  expect synth.seconds == 0.75
+}
+
+test "a drag through the evening doesn't pile up the piano's chords" {
+  var synth = with_only([]), block = List.filled(256, F32(0.0))
+  for jumps in 0..100 {
+    synth.follow(Scene { ..rehearsing, seconds: 72.0 + F64(jumps), jumps })
+    synth.fill(edit block)
+  }
+
+  // The men's E is in the chord at 28 seconds, and nothing in the first second is near it.
+  synth.follow(Scene { ..chord, jumps: 100 })
+  synth.fill(edit block)
+  expect strength(synth.hear(Scene { ..rehearsing, jumps: 101 }), 336.4) < 0.002
+  expect strength(synth.hear(Scene { ..rehearsing, jumps: 102 }), 400.0) > 0.02
+}
