@@ -25,6 +25,11 @@ pub var played = Recording(:monday)
 pub var moment = evenings.seconds_long
 pub live island = if @phase == :report { @played.at(@moment) } else { @played.grid }
 
+pub var is_listening = false
+
+// This counts the breaks in the island's time, so that the sound can tell them from time passing.
+pub var jumps = 0
+
 // A tea towel over the meters leaves only the sound to go by.
 pub var is_covered = false
 pub var has_looked = false
@@ -35,6 +40,7 @@ live earlier = storage.slot("logbook", Logbook {})
 pub live saved = storage.slot("logbook", @earlier.value, area: :unsent)
 
 pub fn choose(evening: Evening) {
+  stop_listening()
   @played = Recording(evening)
   @is_covered = false
   @phase = :welcome
@@ -59,7 +65,10 @@ pub fn resume() {
 task pause_when_hidden {
   loop {
     await Window.wait_for(["visibilitychange"])
-    if not Window.is_visible() { pause() }
+    if not Window.is_visible() {
+      pause()
+      stop_listening()
+    }
   }
 }
 
@@ -81,18 +90,22 @@ pub fn close_gate() { set_gate(@island.hydro.setting - 2) }
 task run_the_evening {
   run while @phase == :playing
 
+  await keep_time(() => @played.grid.is_over(), () => @played.run_for_a_second())
+  finish()
+}
+
+// Calls `tick` for each of the island's seconds, at the usual pace.
+fn keep_time(is_over: fn() -> Bool, tick: fn()) {
   var last_frame = await Window.next_frame(), unspent_ms = 0.0
-  while not @played.grid.is_over() {
+  while not is_over() {
     now = await Window.next_frame()
     unspent_ms += min(now - last_frame, longest_frame_ms)
     last_frame = now
-    while unspent_ms >= ms_per_island_second and not @played.grid.is_over() {
-      @played.run_for_a_second()
+    while unspent_ms >= ms_per_island_second and not is_over() {
+      tick()
       unspent_ms -= ms_per_island_second
     }
   }
-
-  finish()
 }
 
 fn finish() {
@@ -110,4 +123,27 @@ fn finish() {
   @saved.change(it => it.enter(evening, latest))
 }
 
-pub fn look_at(second: Int) { @moment = second.clamp(0, evenings.seconds_long) }
+pub fn look_at(second: Int) {
+  @moment = second.clamp(0, evenings.seconds_long)
+  @jumps += 1
+  if @moment == evenings.seconds_long { stop_listening() }
+}
+
+pub fn start_listening() {
+  if @moment == evenings.seconds_long { look_at(0) }
+  @is_listening = true
+}
+
+pub fn stop_listening() {
+  if @is_listening { @jumps += 1 }
+  @is_listening = false
+}
+
+task run_the_moment {
+  run while @is_listening
+
+  await keep_time(() => @moment == evenings.seconds_long, () => { @moment += 1 })
+
+  // Time has run up to eight o'clock, so this is no jump, and the bell rings.
+  @is_listening = false
+}

@@ -3,7 +3,17 @@ import widgets/shortcuts { Command }
 import ./game { Phase }
 import ./speaker
 
-pub type Move = open_gate | close_gate | diesel | heaters | towel | pause | mute | earlier | later
+pub type Move =
+  | open_gate
+  | close_gate
+  | diesel
+  | heaters
+  | towel
+  | pause
+  | mute
+  | earlier
+  | later
+  | listen
 
 pub const commands: List<Command<Move>> = [
   Command { id: :open_gate, label: "Open the gate a little", keys: "right" },
@@ -18,6 +28,7 @@ pub const commands: List<Command<Move>> = [
 const report_commands: List<Command<Move>> = [
   Command { id: :earlier, label: "Look ten seconds earlier", keys: "left" },
   Command { id: :later, label: "Look ten seconds later", keys: "right" },
+  Command { id: :listen, label: "Listen from here, or stop", keys: "l" },
 ]
 
 var listener = shortcuts.Listener()
@@ -26,12 +37,12 @@ var listener = shortcuts.Listener()
 var pressed_on = Phase.welcome
 
 table works_on(phase: Phase, move: Move) -> Bool {
-  :report  | :earlier or :later => true
-  _        | :earlier or :later => false
-  :playing | _                  => true
-  :paused  | :pause             => true
-  _        | :mute              => true
-  _        | _                  => false
+  :report  | :earlier or :later or :listen => true
+  _        | :earlier or :later or :listen => false
+  :playing | _                             => true
+  :paused  | :pause                        => true
+  _        | :mute                         => true
+  _        | _                             => false
 }
 
 // A key that doesn't work on this screen is left to the browser, so the arrows can still scroll.
@@ -51,6 +62,7 @@ pub fn press(event: KeyEvent) {
     :diesel => game.give(:switch_diesel)
     :heaters => game.give(:switch_heaters)
     :towel => game.move_towel()
+    :listen => speaker.listen_or_stop()
     :mute => speaker.mute_or_unmute()
     :pause if game.phase == :paused => speaker.carry_on()
     :pause => game.pause()

@@ -35,14 +35,14 @@ test "each key works on just its own screens, and never as part of a browser's s
     (Phase.welcome, "m"),
     (Phase.playing, "right left d h t m p"),
     (Phase.paused, "m p"),
-    (Phase.report, "right left m"),
+    (Phase.report, "right left m l"),
   )
 
   tab = open_at(screen)
   var worked = List<Text>()
-  for command in commands {
+  for key in Set.of((commands + report_commands).map(it => it.keys)) {
     for modifier in ["ctrl+", "meta+", ""] {
-      keys = "{modifier}{command.keys}"
+      keys = "{modifier}{key}"
       before = state_of(tab)
       tab.press(keys)
       if state_of(tab) != before { worked.push(keys) }

@@ -19,7 +19,7 @@ pub table Sample | label: Str         | pitch: F64 {
 pub var sample: Sample? = none
 pub var is_muted = false
 
-// This is what's going on in the hall. A report shows it without sounding it.
+// This is what's going on in the hall. A report shows it whether or not it's being listened to.
 pub live seen = match game.phase {
   :welcome if @sample is some(chosen) => Scene {
     rehearsal: game.island.evening,
@@ -30,7 +30,12 @@ pub live seen = match game.phase {
   :playing | :report => Scene.of(game.island)
 }
 
-live heard = if game.phase == :report { Scene { is_over: true } } else { @seen }
+live is_quiet = game.phase == :report and not game.is_listening
+
+live heard = Scene {
+  ..if @is_quiet { Scene { is_over: @seen.is_over } } else { @seen },
+  jumps: game.jumps,
+}
 
 pub fn start_or_stop(chosen: Sample) {
   Loudspeaker.switch_on()
@@ -43,6 +48,11 @@ pub fn stop_sample() { @sample = none }
 pub fn carry_on() {
   Loudspeaker.switch_on()
   game.resume()
+}
+
+pub fn listen_or_stop() {
+  Loudspeaker.switch_on()
+  if game.is_listening { game.stop_listening() } else { game.start_listening() }
 }
 
 pub fn mute_or_unmute() { @is_muted = not @is_muted }

@@ -71,6 +71,15 @@ pub fn Scene.of(grid: Grid) -> Scene {
   }
 }
 
+// Only what time has run through is struck, and not what a jump has landed on or passed over.
+pub fn Scene.sounds_a_breaker_after(self, before: Scene) -> Bool {
+  @jumps == before.jumps and before.rehearsal is not none and @dark_streets > before.dark_streets
+}
+
+pub fn Scene.rings_the_bell_after(self, before: Scene) -> Bool {
+  @jumps == before.jumps and @is_over and not before.is_over
+}
+
 spec fn with_power(grid: Grid, happenings: [Happening], appliance: Appliance) -> Int {
   happenings.sum(it => {
     has_power = it.appliance == appliance and grid.is_lit(it.street)

@@ -40,16 +40,15 @@ pub fn Synth.new(sample_rate: F64) -> Synth {
 }
 
 pub fn Synth.follow(edit self, scene: Scene) {
-  // Only what time has run through is struck, and not what a jump has landed on or passed over.
-  has_jumped = scene.jumps != @scene.jumps
-  if scene.dark_streets > @scene.dark_streets and @scene.rehearsal is not none and not has_jumped {
+  if scene.sounds_a_breaker_after(@scene) {
     for hertz in breaker_hertz { @ironwork.strike(hertz, 0.12, 0.05) }
   }
 
-  if scene.is_over and not @scene.is_over and not has_jumped {
+  if scene.rings_the_bell_after(@scene) {
     for overtone in bell_overtones { @ironwork.strike(400.0 * overtone, 0.05, 1.2 / overtone) }
   }
 
+  has_jumped = scene.jumps != @scene.jumps
   if has_jumped { @piano.let_go() }
   if has_jumped or scene.rehearsal != @scene.rehearsal {
     @seconds = scene.seconds else songs.all_singing_seconds

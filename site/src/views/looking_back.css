@@ -2,6 +2,8 @@
 .looking-back > header { flex-wrap: wrap; gap: 0.4rem 0.8rem; }
 .moment { margin: 0; color: var(--lamp); font-size: 1.4rem; }
 .hint { display: flex; align-items: center; gap: 0.4rem; margin: 0; color: var(--faint); font-size: 0.8rem; }
+.actions { display: flex; flex-wrap: wrap; align-items: center; gap: 0.4rem; margin-left: auto; }
+.listen { min-width: 10.5rem; }
 
 /* No column's width depends on its figure, so nothing shifts during a drag. */
 .figures { display: grid; grid-template-columns: 5fr 5fr 3fr 3fr 4fr 3fr 7fr 3fr 6fr 3fr; gap: 0.3rem 0.5rem; margin: 0; }
@@ -15,5 +17,6 @@ dd { margin: 0; font-weight: 700; }
 
 @media (max-width: 44rem) {
   .figures { grid-template-columns: 3fr 2fr; }
-  .hint :global(kbd) { display: none; }
+  header :global(kbd) { display: none; }
+  .actions, .actions button { flex: auto; }
 }

@@ -1,7 +1,9 @@
 // The moment that a report is looking back at, and the figures as they stood then.
+import icons { Icon }
 import widgets/shortcuts { KeyCaps }
 import ../game
 import ../rules/diesel { Diesel }
+import ../speaker
 import ./controls
 import ./words
 
@@ -12,6 +14,16 @@ pub view LookingBack() {
       <p class="hint">
         "Choose a moment on the strip" <KeyCaps keys="left"/><KeyCaps keys="right"/>
       </p>
+      <div class="actions">
+        <button class="listen" aria-keyshortcuts="L" on.click={speaker.listen_or_stop()}>
+          if game.is_listening {
+            <Icon name={icons.square}/>"Stop listening"
+          } else {
+            <Icon name={icons.headphones}/>"Listen from here"
+          }
+        </button>
+        <KeyCaps keys="l"/>
+      </div>
     </header>
     <Figures/>
   </section>
