@@ -76,12 +76,12 @@ pub fn Recording.up_to(self, second: Int) -> Recording {
 }
 
 // These two let a claim say that what happens next depends on the grid and the order alone.
-fn after_order(take grid: Grid, order: Order) -> Grid {
+pub fn after_order(take grid: Grid, order: Order) -> Grid {
   grid.obey(order)
   grid
 }
 
-fn after_a_second(take grid: Grid) -> Grid {
+pub fn after_a_second(take grid: Grid) -> Grid {
   grid.run_for_a_second()
   grid
 }
