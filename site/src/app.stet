@@ -15,6 +15,9 @@ import ./web_audio { WebAudio }
 
 with Loudspeaker = WebAudio {}
 
+// Nothing is saved except as an hour of play ends, so looking back can't touch the logbook.
+claim never uses Storage.set except [game.finish]
+
 view Page() {
   <main id="top" class="dark {game.phase.name}-screen" on.keydown={keys.press(event)}>
     <Masthead/>

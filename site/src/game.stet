@@ -3,9 +3,8 @@
 import storage
 import ./rules/evenings { Evening }
 import ./rules/grid { Order }
-import ./rules/logbook { Logbook, Result }
-import ./rules/recording { Recording }
-import ./rules/verdict { Verdict }
+import ./rules/logbook { Logbook }
+import ./rules/session { Session }
 
 // An hour on the island takes three minutes.
 pub const ms_per_island_second = 50.0
@@ -19,7 +18,8 @@ pub const moment_step = 10
 pub type Phase = welcome | playing | paused | report
 
 pub var phase = Phase.welcome
-pub var played = Recording(:monday)
+pub var session = Session(:monday, is_by_ear: false)
+pub live played = @session.current()
 
 // This is the second that a report is looking back at.
 pub var moment = evenings.seconds_long
@@ -32,7 +32,6 @@ pub var jumps = 0
 
 // A tea towel over the meters leaves only the sound to go by.
 pub var is_covered = false
-pub var has_looked = false
 
 // The :unsent area is the one that outlasts a crash. Earlier versions of the page used the plain
 // one, so the logbook starts from what they left there.
@@ -41,15 +40,14 @@ pub live saved = storage.slot("logbook", @earlier.value, area: :unsent)
 
 pub fn choose(evening: Evening) {
   stop_listening()
-  @played = Recording(evening)
+  @session = Session(evening, is_by_ear: false)
   @is_covered = false
   @phase = :welcome
 }
 
 pub fn begin(is_by_ear: Bool) {
-  @played = Recording(@island.evening)
+  @session = Session(@island.evening, is_by_ear)
   @is_covered = is_by_ear
-  @has_looked = not is_by_ear
   @phase = :playing
 }
 
@@ -74,11 +72,11 @@ task pause_when_hidden {
 
 pub fn move_towel() {
   @is_covered = not @is_covered
-  @has_looked = true
+  @session.note_a_look()
 }
 
 pub fn give(order: Order) {
-  if @phase == :playing { @played.obey(order) }
+  if @phase == :playing { @session.obey(order) }
 }
 
 pub fn set_gate(percent: Int) { give(:set_gate(percent.clamp(0, 100))) }
@@ -90,7 +88,7 @@ pub fn close_gate() { set_gate(@island.hydro.setting - 2) }
 task run_the_evening {
   run while @phase == :playing
 
-  await keep_time(() => @played.grid.is_over(), () => @played.run_for_a_second())
+  await keep_time(() => @session.is_over(), () => @session.run_for_a_second())
   finish()
 }
 
@@ -109,18 +107,16 @@ fn keep_time(is_over: fn() -> Bool, tick: fn()) {
 }
 
 fn finish() {
-  outcome = Verdict.of(@island)
-  evening = @island.evening
-  latest = Result {
-    stars: outcome.stars(),
-    is_by_ear: not @has_looked,
-    in_tune_percent: outcome.in_tune_percent,
-  }
-
-  @is_covered = false
   @moment = evenings.seconds_long
-  @phase = :report
+  show_the_report()
+  latest = @session.result() else return
+  evening = @island.evening
   @saved.change(it => it.enter(evening, latest))
+}
+
+fn show_the_report() {
+  @is_covered = false
+  @phase = :report
 }
 
 pub fn look_at(second: Int) {
@@ -146,4 +142,22 @@ task run_the_moment {
 
   // Time has run up to eight o'clock, so this is no jump, and the bell rings.
   @is_listening = false
+}
+
+pub fn take_over(is_by_ear: Bool) {
+  stop_listening()
+  @session.take_over(@moment)
+  @is_covered = is_by_ear
+  @phase = :playing
+}
+
+// The moment is still the one that the practice was taken over at.
+pub fn give_up_the_practice() {
+  @session.give_up_the_practice()
+  show_the_report()
+}
+
+pub fn back_to_the_real_evening() {
+  @session.back_to_the_real_evening()
+  look_at(evenings.seconds_long)
 }

@@ -2,6 +2,7 @@ import random
 import test_tabs { TabStorageArea, css, wait }
 import ./playing { Silence, begin_monday, open_the_page, pass_minutes, text_at }
 import ./rules/grid { Grid }
+import ./rules/verdict { Verdict }
 import ./sound/scene { Scene }
 import ./speaker { Loudspeaker }
 import ./views/words

@@ -1,4 +1,4 @@
-.chart { position: relative; padding: 0.5rem 0.9rem 0.2rem 3.2rem; font-size: 0.75rem; --green-band: #7fbf8e55; --red-band: #a8321f1c; }
+.chart { position: relative; padding: 0.5rem 0.9rem 0.2rem 3.2rem; font-size: 0.75rem; --green-band: #7fbf8e55; --red-band: #a8321f1c; --faint-line: #23306b50; }
 .plot { position: relative; height: var(--plot-height, clamp(4.5rem, 100dvh - 42rem, 10rem)); }
 svg { display: block; width: 100%; height: 100%; }
 svg * { vector-effect: non-scaling-stroke; }
@@ -9,6 +9,7 @@ svg * { vector-effect: non-scaling-stroke; }
 .piano { stroke: var(--green-ink); }
 .first-cut { stroke: var(--red-ink); stroke-dasharray: 3 4; }
 .trace { fill: none; stroke: #23306b; stroke-width: 2; stroke-linejoin: round; }
+.faint-trace { fill: none; stroke: var(--faint-line); stroke-width: 2; stroke-linejoin: round; }
 
 .level, .hour, .pen, .withheld, li { position: absolute; white-space: nowrap; }
 .level { right: calc(100% + 0.4rem); translate: 0 -50%; color: var(--pencil); }
@@ -25,6 +26,7 @@ li.current { border-color: var(--red-ink); color: var(--red-ink); }
 .key :global(span)::before { content: ""; width: 1.6em; height: 0.9em; }
 .key .green-band::before { background: var(--green-band); }
 .key .red-band::before { background: var(--red-band); }
+.key .faint-line::before { max-height: 2px; background: var(--faint-line); }
 .key .dashed-line::before { height: 0; border-top: 1px dashed var(--red-ink); }
 
 @media (max-width: 70rem) {

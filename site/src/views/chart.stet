@@ -22,9 +22,11 @@ pub view Paper(children: view()) {
   <section class="chart paper" aria-label="The pitch trace">children()</section>
 }
 
-// The drawing's units are seconds across, and thousandths of a hertz down from 50.
-pub view Plot(grid: Grid, shows_trace: Bool, children: view()) {
-  live reach = if shows_trace { reach_of(grid.trace) } else { least_reach }
+// The drawing's units are seconds across, and thousandths of a hertz down from 50. The pitch of
+// the evening `behind` is drawn faintly.
+pub view Plot(grid: Grid, shows_trace: Bool, behind: Grid? = none, children: view()) {
+  live reach_behind = if behind is some(real) { reach_of(real.trace) } else { least_reach }
+  live reach = if shows_trace { max(reach_of(grid.trace), @reach_behind) } else { least_reach }
   live first_cut = Street.all[0].cut_below
 
   <div class="plot">
@@ -54,6 +56,7 @@ pub view Plot(grid: Grid, shows_trace: Bool, children: view()) {
       }
       <path class="piano" d="M 0 0 H {evenings.seconds_long}"/>
       <path class="first-cut" d="M 0 {depth(@first_cut)} H {evenings.seconds_long}"/>
+      if behind is some(real) { <polyline class="faint-trace" points={points(real)}/> }
       if shows_trace { <polyline class="trace" points={points(grid)}/> }
     </svg>
     for level in labeled_levels(@reach) {
@@ -81,11 +84,12 @@ pub view Diary(evening: Evening, second: Int) {
   </ol>
 }
 
-pub view Key(children: view()) {
+pub view Key(has_faint_line: Bool = false, children: view()) {
   <p class="key">
     <span class="green-band">"In tune"</span>
     <span class="dashed-line">"Cuts start below"</span>
     <span class="red-band">"Street cut off"</span>
+    if has_faint_line { <span class="faint-line">"The real evening"</span> }
     children()
   </p>
 }

@@ -1,8 +1,9 @@
 .looking-back { gap: 0.3rem; padding-block: 0.5rem; }
 .looking-back > header { flex-wrap: wrap; gap: 0.4rem 0.8rem; }
-.moment { margin: 0; color: var(--lamp); font-size: 1.4rem; }
+.moment { min-width: 3.7em; margin: 0; color: var(--lamp); font-size: 1.4rem; }
 .hint { display: flex; align-items: center; gap: 0.4rem; margin: 0; color: var(--faint); font-size: 0.8rem; }
 .actions { display: flex; flex-wrap: wrap; align-items: center; gap: 0.4rem; margin-left: auto; }
+.actions > :global(kbd) { margin-right: 0.8rem; }
 .listen { min-width: 10.5rem; }
 
 /* No column's width depends on its figure, so nothing shifts during a drag. */

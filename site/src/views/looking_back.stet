@@ -3,9 +3,15 @@ import icons { Icon }
 import widgets/shortcuts { KeyCaps }
 import ../game
 import ../rules/diesel { Diesel }
-import ../speaker
+import ../speaker { Loudspeaker }
 import ./controls
 import ./words
+
+fn take_over(is_by_ear: Bool) {
+  Loudspeaker.switch_on()
+  game.take_over(is_by_ear)
+  Window.scroll_to("top")
+}
 
 pub view LookingBack() {
   <section class="panel looking-back" aria-label="Looking back">
@@ -23,6 +29,12 @@ pub view LookingBack() {
           }
         </button>
         <KeyCaps keys="l"/>
+        <button disabled={game.island.is_over()} on.click={take_over(is_by_ear: false)}>
+          <Icon name={icons.gauge}/>"Take over with the meters"
+        </button>
+        <button disabled={game.island.is_over()} on.click={take_over(is_by_ear: true)}>
+          <Icon name={icons.ear}/>"Take over by ear"
+        </button>
       </div>
     </header>
     <Figures/>

@@ -7,4 +7,6 @@ time { color: var(--cream); font-weight: 700; }
 @media (max-width: 44rem) {
   .masthead { gap: 0.4rem; font-size: 0.8rem; }
   h1 { font-size: 1.15rem; }
+  .when .badge { display: flex; width: fit-content; padding-block: 0; }
+  .when { line-height: 1.2; }
 }

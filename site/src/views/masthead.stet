@@ -10,6 +10,7 @@ pub view Masthead() {
     if game.phase != :welcome {
       <p class="when">
         "{game.island.evening.day}, " <time>{words.time_of_day(game.island.second())}</time>
+        if game.session.is_practice() { " " <span class="badge">"Practice"</span> }
       </p>
     }
     <div class="tools">

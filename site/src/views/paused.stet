@@ -10,7 +10,11 @@ pub view Paused() {
     <h2>"The island is holding its breath."</h2>
     <shortcuts.Sheet commands={keys.commands}/>
     <footer>
-      <button on.click={game.choose(game.island.evening)}>"Give up this evening"</button>
+      if game.session.is_practice() {
+        <button on.click={game.give_up_the_practice()}>"Give up this practice"</button>
+      } else {
+        <button on.click={game.choose(game.island.evening)}>"Give up this evening"</button>
+      }
       <button class="primary" autofocus on.click={speaker.carry_on()}>"Carry on"</button>
     </footer>
   </dialog.Dialog>

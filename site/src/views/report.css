@@ -2,7 +2,7 @@
 .report > header { display: flex; flex-wrap: wrap; align-items: center; gap: 0.4rem 0.8rem; }
 .headline { display: flex; align-items: center; gap: 0.8rem; font-size: 1.6rem; }
 h2 { margin: 0; font-size: inherit; outline: none; }
-.onward { display: flex; gap: var(--gutter); margin-left: auto; }
+.onward { display: flex; flex-wrap: wrap; justify-content: end; gap: var(--gutter); margin-left: auto; }
 
 .findings { display: grid; grid-template-columns: repeat(auto-fit, minmax(14rem, 1fr)); gap: var(--gutter); }
 h3 { margin: 0; font-size: 1.25rem; }

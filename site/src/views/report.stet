@@ -31,8 +31,12 @@ pub view Report(played: Recording) {
         <h2 tabindex="-1" autofocus>{headline(@outcome.stars())}</h2>
         <Stars won={@outcome.stars()}/>
       </div>
-      if not game.has_looked { <span class="badge primary">"All by ear"</span> }
+      if game.session.is_all_by_ear() { <span class="badge primary">"All by ear"</span> }
+      if game.session.is_practice() { <span class="badge">"Practice"</span> }
       <div class="onward">
+        if game.session.is_practice() {
+          <button on.click={game.back_to_the_real_evening()}>"Back to the real evening"</button>
+        }
         <button on.click={game.choose(@grid.evening)}>"Play {@grid.evening.day} again"</button>
         if Evening.all.get(Int(@grid.evening) + 1) is some(next) {
           <button class="primary" on.click={game.choose(next)}>"On to {next.day}"</button>

@@ -7,10 +7,12 @@ import ./chart { Diary, Key, Paper, Pen, Plot }
 import ./words
 
 pub view Strip(played: Recording) {
+  live behind = if game.session.is_practice() { game.session.real.grid } else { none }
+
   <Paper>
     <Scrubber>
       <div class="plots">
-        <Plot grid={played.grid} shows_trace={true}/>
+        <Plot grid={played.grid} shows_trace={true} behind={@behind}/>
         <Power played={played}/>
         <Switches causes={played.causes}/>
         <Pen
@@ -28,7 +30,7 @@ pub view Strip(played: Recording) {
       <Diary evening={played.grid.evening} second={game.moment}/>
       <Unannounced evening={played.grid.evening} second={game.moment}/>
     </Scrubber>
-    <Key><CausesKey/></Key>
+    <Key has_faint_line={@behind is not none}><CausesKey/></Key>
   </Paper>
 }
 
