@@ -2,7 +2,7 @@
 // Kills Chromium just after an evening ends, which a page test can't do, and looks for the result.
 import { setTimeout as sleep } from "node:timers/promises"
 import { withSite } from "./support/chromium.mjs"
-import { click, eventually, holdTheIsland } from "./support/playing.mjs"
+import { click, eventually, holdTheIsland, playToTheReport } from "./support/playing.mjs"
 
 // Chromium keeps a page's plain storage in memory for at least five seconds.
 const crashAfterMs = 3000
@@ -10,10 +10,7 @@ const crashAfterMs = 3000
 await withSite(process.env.SITE, async (open, crash) => {
   const page = await open(holdTheIsland)
   await click(page, "Play by ear")
-  while (!(await page.run(() => document.querySelector(".report") !== null))) {
-    await page.run(() => passFrames(30))
-  }
-
+  await playToTheReport(page)
   await sleep(crashAfterMs)
   await crash()
 

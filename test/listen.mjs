@@ -2,8 +2,10 @@
 // Plays the built site in Chromium, and measures the sound that reaches the loudspeakers. A page
 // test can't hear the audio thread, so this is what checks web_audio.stet.
 import { withSite } from "./support/chromium.mjs"
-import { listen, tapTheLoudspeakers } from "./support/ear.mjs"
-import { click, eventually, holdTheIsland, setGate } from "./support/playing.mjs"
+import { listen, loudestBurst, tapTheLoudspeakers } from "./support/ear.mjs"
+import {
+  click, eventually, holdTheIsland, lookAt, playToTheReport, setGate,
+} from "./support/playing.mjs"
 
 async function expectSound(page, what, isRight) {
   await eventually(what, async () => {
@@ -65,6 +67,38 @@ async function hearAnEvening(page) {
   await expectRehearsalAt(page, flat)
 }
 
+// Nothing else is as loud at the highest of a breaker's notes.
+const hearsABreaker = async page => await loudestBurst(page, 2210) > 0.03
+
+async function hearTheEveningAgain(page) {
+  await click(page, "Play by ear")
+  await playToTheReport(page)
+  await lookAt(page, 16 * 60)
+  await click(page, "Listen from here")
+  await expectRehearsalAt(page, 48.13)
+
+  // A breaker is over in a moment, so a busy machine may need another try to catch it.
+  await eventually("a breaker sounds as time runs through 7:16:19", async () => {
+    await lookAt(page, 16 * 60 + 10)
+    await page.run(() => passFrames(0).then(() => passFrames(2)))
+    return hearsABreaker(page)
+  })
+
+  await lookAt(page, 43 * 60)
+  if (await hearsABreaker(page)) throw new Error("A breaker sounded for a jump")
+  await expectSound(page, "the hum follows the jump", heard => heard.hasNote(2 * 46.83, 0.015))
+  await click(page, "Stop listening")
+  await expectSound(page, "it falls quiet", isSilent)
+
+  // This is the bell's minor third.
+  await lookAt(page, 3600)
+  if (await loudestBurst(page, 476) > 0.0001) throw new Error("The bell rang for a jump")
+  await lookAt(page, 3590)
+  await click(page, "Listen from here")
+  await page.run(() => passFrames(0).then(() => passFrames(2)))
+  await expectSound(page, "the bell rings as time runs up to eight", heard => heard.hasNote(476, 0.001))
+}
+
 // A page test can only make a capital with Shift, which is a different shortcut.
 async function pauseWithCapsLock(page) {
   await click(page, "Play with the meters")
@@ -124,6 +158,7 @@ await withSite(process.env.SITE, async open => {
   for (const [play, ...setups] of [
     [hearTheSamples, tapTheLoudspeakers],
     [hearAnEvening, tapTheLoudspeakers],
+    [hearTheEveningAgain, tapTheLoudspeakers],
     [pauseWithCapsLock, tapTheLoudspeakers],
     [hearAgainAfterARefusal, tapTheLoudspeakers, refuseWhileBusy],
     [playByTheMeters, withNoWebAudio],

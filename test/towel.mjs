@@ -2,17 +2,21 @@
 // Plays pairs of evenings by ear, one flat and one sharp, and expects the same page from both. It
 // compares all of the markup, which a page test can't read, so it covers views that are added later.
 import { withSite } from "./support/chromium.mjs"
-import { click, eventually, holdTheIsland, setGate } from "./support/playing.mjs"
+import {
+  click, eventually, holdTheIsland, lookAt, playToTheReport, setGate,
+} from "./support/playing.mjs"
 
 // The two of a pair differ in one control, so the parts that show that control are left out.
 const gate = ".gate, .water, .penstock, .sluice"
 const heaters = ".heaters"
 
 // Both make the same `moves`, and at the minute `fork` each makes its own, if it has one. A move is
-// a setting of the gate, or a key. The same streets are dark in both, up to the minute `end`.
+// a setting of the gate, or a key. The same streets are dark in both, up to the minute `end`. With
+// `takeOver`, the evening is played out, and what's compared is a practice from that minute.
 const pairs = [
   { what: "nearly in tune", control: gate, flat: 54, sharp: 58, end: 3 },
   { what: "48 and 60 Hz, on both sides of 7:10", control: gate, sharp: 100, end: 11 },
+  { what: "a practice, at 48 and 60 Hz", control: gate, sharp: 100, takeOver: 9, end: 11 },
   { what: "the same water", control: heaters, moves: { 0: 47 }, sharp: "h", end: 4 },
   { what: "only the hall lit", control: gate, moves: { 0: 0 }, fork: 3, flat: 10, sharp: 100, end: 6 },
   { what: "every street dark", control: gate, moves: { 0: 0 }, fork: 6, sharp: 100, end: 9 },
@@ -55,8 +59,8 @@ async function pressAndSee(page, key, selector) {
     page.run(it => document.querySelector(it) !== null, selector))
 }
 
-// Returns the page at each quarter of a minute from the fork, and three ways at the end.
-async function play(open, { day = "Monday", control, moves = {}, fork = 0, end }, ownMove) {
+// Returns the page at each quarter of a minute that's compared, and three ways at the end.
+async function play(open, { day = "Monday", control, moves = {}, fork = 0, takeOver, end }, ownMove) {
   const page = await open(holdTheIsland)
   await eventually(`there's a card for ${day}`, () => page.run(wanted => {
     const card = [...document.querySelectorAll(".evening b")].find(it => it.textContent === wanted)
@@ -72,8 +76,15 @@ async function play(open, { day = "Monday", control, moves = {}, fork = 0, end }
 
   await make(page, moves[fork])
   await make(page, ownMove)
+  if (takeOver) {
+    await playToTheReport(page)
+    await lookAt(page, takeOver * 60)
+    await click(page, "Take over by ear")
+    await page.run(() => passFrames(0))
+  }
+
   const along = []
-  while (along.length < (end - fork) * 4) {
+  while (along.length < (end - (takeOver ?? fork)) * 4) {
     await page.run(() => passFrames(3))
     along.push(await page.run(look, control))
   }

@@ -123,6 +123,10 @@ async function openPage(send, url, setups) {
       }
     },
 
+    // The type is "mousePressed", "mouseMoved" or "mouseReleased".
+    mouse: (type, { x, y }) =>
+      send("Input.dispatchMouseEvent", { type, x, y, button: "left", clickCount: 1 }, sessionId),
+
     // Calls a function in the page. The browser allows sound only after a `userGesture`.
     async run(code, argument, { userGesture = false } = {}) {
       const expression = `(${code})(${JSON.stringify(argument)})`

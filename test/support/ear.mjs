@@ -33,8 +33,19 @@ export async function listen(page) {
   return ears.map(({ samples, rate }) => new Recording(samples, rate))
 }
 
+// Returns the strongest burst of one frequency in either ear, over the next second and a half.
+export async function loudestBurst(page, hertz) {
+  let loudest = 0
+  for (const until = Date.now() + 1500; Date.now() < until;) {
+    for (const heard of await listen(page)) loudest = Math.max(loudest, heard.burst(hertz))
+  }
+
+  return loudest
+}
+
 class Recording {
   constructor(samples, rate) {
+    this.samples = samples
     this.rate = rate
     this.peak = samples.reduce((peak, sample) => Math.max(peak, Math.abs(sample)), 0)
     this.windowed = samples.map((it, i) => it * (1 - Math.cos(2 * Math.PI * i / samples.length)))
@@ -48,6 +59,17 @@ class Recording {
       y += sample * Math.sin(2 * Math.PI * hertz * i / this.rate)
     })
     return 2 * Math.hypot(x, y) / this.windowed.length
+  }
+
+  // Returns its greatest amplitude over any twentieth of a second or so.
+  burst(hertz) {
+    let loudest = 0
+    for (let from = 0; from + 2048 <= this.samples.length; from += 512) {
+      const part = new Recording(this.samples.slice(from, from + 2048), this.rate)
+      loudest = Math.max(loudest, part.strength(hertz))
+    }
+
+    return loudest
   }
 
   // A note is a peak of at least this amplitude, within half a hertz of the frequency.

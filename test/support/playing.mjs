@@ -27,12 +27,37 @@ export function setGate(page, gate) {
   }, gate)
 }
 
+// This doesn't wait for the screen between frames, which would take twelve seconds.
+export async function playToTheReport(page) {
+  await page.run(() => { window.isRushing = true })
+  await eventually("the report is up", () => page.run(() => document.querySelector(".report") !== null))
+  await page.run(() => { window.isRushing = false })
+}
+
+// Returns where a second is on the report's strip, which it brings into view.
+export function placeOf(page, second) {
+  return page.run(share => {
+    const plot = document.querySelector(".plot")
+    plot.scrollIntoView({ block: "nearest" })
+    const box = plot.getBoundingClientRect()
+    return { x: box.x + box.width * share, y: box.y + box.height / 2 }
+  }, second / 3600)
+}
+
+export async function lookAt(page, second) {
+  const place = await placeOf(page, second)
+  for (const type of ["mousePressed", "mouseReleased"]) await page.mouse(type, place)
+  await eventually(`the moment is ${second} s past seven`, async () =>
+    second === await page.run(() => Number(document.querySelector(".pen").ariaValueNow)))
+}
+
 // This runs in the page. The frames' time moves only while the script lets it, so the island holds
 // still to be listened to, and the music runs on.
 export function holdTheIsland() {
   const request = window.requestAnimationFrame.bind(window)
   let now = 0
-  window.requestAnimationFrame = callback => request(() => callback(now))
+  window.requestAnimationFrame = callback =>
+    window.isRushing ? setTimeout(() => callback(now += 250)) : request(() => callback(now))
   window.passFrames = async count => {
     for (let frame = 0; frame < count + 2; frame++) {
       if (frame < count) now += 250
