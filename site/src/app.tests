@@ -113,6 +113,34 @@ test "nothing spills out of its panel or off the page, from the welcome to a rep
 fn widths_that_spill(tab: BrowserTab) -> List<Int> {
   [320, 705, 1121].filter(width => {
     tab.resize(width, 700)
-    tab.overflows_horizontally(css("html, .masthead, .panel"))
+    tab.overflows_horizontally(css("html, .masthead, .panel, .figures > div"))
   })
+}
+
+test "a practice fits each layout, and at 1280 by 800 its report's pictures and figures are in sight" {
+  set_time_limit(240s)
+
+  // Wednesday has the longest name, and the most rows of notices.
+  tab = open_the_page()
+  tab.click(css(".evening b", text: "Wednesday"))
+  tab.click("Play by ear")
+  pass_minutes(18)
+  tab.press("d")
+  pass_minutes(42)
+  playing.look_at(tab, "7:59:00")
+  tab.click("Take over by ear")
+  expect widths_that_spill(tab) == []
+  pass_minutes(1)
+  tab.resize(1280, 800)
+  playing.look_at(tab, "7:20:00")
+  expect playing.figure(tab, "Diesel") == "0 kW Warming up, 2 min to go"
+  for part in tab.bounding_boxes(css(".island, .hall, .chart, .looking-back")) {
+    expect part.y >= 0.0 and part.y + part.height <= 800.0
+  }
+
+  expect widths_that_spill(tab) == []
+
+  // On a phone, the hall isn't cropped of its blackboard, as it is during play.
+  tab.resize(390, 750)
+  expect tab.bounding_box(css(".blackboard")).y >= tab.bounding_box(css(".hall")).y
 }

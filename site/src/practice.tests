@@ -160,3 +160,25 @@ test "taking over while listening starts at the second that was reached" {
   tab.press("p")
   expect text_at(tab, ".when") == "Wednesday, 7:00" and tab.is_visible("Give up this evening")
 }
+
+test "a practice's paper reaches far enough to hold a real evening that was wilder" {
+  set_time_limit(120s)
+  tab = playing.begin_monday()
+  pass_minutes(50)
+  tab.type("Water gate", "100")
+  pass_minutes(10)
+  (wild, real) = (tab.attribute(css(".plot svg"), "viewBox"), line(tab, ".trace"))
+  take_over_at(tab, "7:50:00")
+  pass_minutes(10)
+  expect tab.is_visible("Highest: 52.72 Hz, 92 cents sharp") and wild == "0 -11000 3600 22000"
+  expect tab.attribute(css(".plot svg"), "viewBox") == wild and line(tab, ".faint-trace") == real
+
+  // The keys still work once the button that had the focus has been disabled, or has gone.
+  tab.press("left")
+  tab.focus("Take over by ear")
+  for key in ["right", "left", "left"] { tab.press(key) }
+  expect text_at(tab, ".moment") == "7:59:40"
+  tab.click("Back to the real evening")
+  tab.press("left")
+  expect text_at(tab, ".moment") == "7:59:50"
+}
