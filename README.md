@@ -7,7 +7,7 @@ It's written in Stet, whose pages are experimental.
     stet run --watch       # serves it at http://127.0.0.1:8080
     stet prove             # proves the claims
     stet test              # needs Node 22.15 or later, and Chromium
-    stet test --scripts    # also listens to the built site, looks under its towel and crashes its browser
+    stet test --scripts    # also listens to the built site, looks under its towel, drags its strip and crashes its browser
     stet release           # writes the site to site/dist
 
 The sound needs https or a local address. Without it, the page says so, and can be played by its meters.
@@ -46,20 +46,29 @@ These are proved, for every second of every evening, whatever the player does. T
 - **The log of cuts bears the relays out.** Every dark street is in it, and each cut in it began under that street's posted figure. The lowest and highest pitch that are given to the report are the evening's own, up to and including eight o'clock.
 - **No order and no second makes the grid panic.**
 
-Beyond the grid, it's proved that:
+For going back over an evening, the claims are in [recording.stet](site/src/rules/recording.stet) and [session.stet](site/src/rules/session.stet).
+
+- **Every moment is kept exactly as it was played.** It comes back as the whole grid that stood at the start of that second, and no later move or second alters it. That the page shows, sounds and takes over the moment that was chosen is only tested.
+- **A practice starts from exactly its moment,** and keeps those before it. An order or a second does to it just what it would have done to the real evening. So the same moves end the same way, and all the rules above hold across a takeover.
+- **Once the real evening has ended, nothing alters it,** or whether it was played by ear. A practice that's given up leaves the one before it as it was.
+- **A practice has no result for the logbook,** and the page saves nothing except as an hour of play ends. That it saves only the result then is only tested.
+- **The supply and demand that are kept for a second account for which way the pitch went in it.** Drawing them, and the spells of the diesel and the heaters, is only tested.
+
+Beyond those, it's proved that:
 
 - Until the evening ends, the scene that's made for the synthesizer has the grid's pitch, the same speed for a running diesel, and light in the hall just when Hall Square has it. A diesel that's giving a share of its full power has at least that share of the mains' speed. The scene has every kettle and saw that's on in a lit street, and no other. Its breakers are only tested.
 - The clock's ten-minute reading is exactly what its error was at the latest mark, and no order or second changes it before the next. That the page shows it just when the towel is down is only tested.
 - Each of the three goals is met just when the evening's trace, log of cuts and clock say so, and that log is empty just when no street has been dark. The clock is judged by what it shows, so one that's under a cycle more than five seconds fast still wins.
 - The logbook keeps at least the stars that were just won, under their own evening, and never loses one. Which of two results with equal stars it keeps is only tested.
 
-The proofs stop at those values. They take the tables as given: the posted figures, each lamp's and appliance's watts, and each evening's happenings, pond and fuel. Outside the grid's orders, seconds and demand, they're about calls that return, and don't rule out a panic. That the page runs no second after eight o'clock, and that a saved result is in range, are checked at run time.
+The proofs stop at those values. They take the tables as given: the posted figures, each lamp's and appliance's watts, and each evening's happenings, pond and fuel. Outside the grid's orders, seconds and demand, they're about calls that return, and don't rule out a panic. That the page runs no second after eight o'clock, that it takes over only before then, and that a saved result is in range, are checked at run time.
 
 The rest is only tested:
 
 - **The synthesizer,** by measuring its samples. The hum, the saws and each section of the choir go flat and sharp with the mains, the diesel fires as fast as it turns, and the piano holds. Each further kettle or saw adds to the sound. The hum and the saws fade on the note that they had.
-- **What reaches the loudspeakers.** [test/listen.mjs](test/listen.mjs) plays the built site in Chromium, and listens to both channels. The hum and the choir follow the meter while the piano holds, and a mute or a pause is silent. It also sees that the page warns of having no sound just when it has none.
-- **The tea towel.** Under it, nothing on the page tells flat from sharp but the streets' lights, the turning hands and wheel, and the ten-minute reading. [test/towel.mjs](test/towel.mjs) compares the whole page's markup in six pairs of evenings, one flat and one sharp, none later than 7:14. The same moves give the same pitch, cuts, clock and stars with the towel up or down.
+- **What reaches the loudspeakers.** [test/listen.mjs](test/listen.mjs) plays the built site in Chromium, and listens to both channels. The hum and the choir follow the meter while the piano holds, and a mute or a pause is silent. An evening that's heard again has the hum that it had, and a breaker or the bell for time passing but not for a jump. It also sees that the page warns of having no sound just when it has none.
+- **The tea towel.** Under it, nothing on the page tells flat from sharp but the streets' lights, the turning hands and wheel, and the ten-minute reading. [test/towel.mjs](test/towel.mjs) compares the whole page's markup in seven pairs of evenings, one flat and one sharp, none later than 7:14. One pair are practices. The same moves give the same pitch, cuts, clock and stars with the towel up or down.
+- **Looking back.** [test/drag.mjs](test/drag.mjs) plays an evening of over 20,000 moves, and drags through its report. At every twenty seconds the pictures' markup is what it was in play, and comes promptly.
 - **The pace.** The page runs twenty of the grid's seconds in each real one, at 4 to 144 frames a second, and doesn't charge for a stall.
 - The figures in the tables, how far a surplus moves the frequency, and just when each cut in the log began and ended.
 - Counting the stars, that all three can be won on each evening, and saving a result, even from two tabs or [just before a crash](test/crash.mjs).
@@ -79,6 +88,13 @@ It has been tried only in Chromium, and its sound has been measured but not yet 
 - Under the towel, the clock is read every ten minutes from 7:00 to 7:50, as in "At 7:10 the town clock was 7.30 s slow". The reading is the same whether or not the towel was down at the mark, and during a pause. The running figure shows at all other times.
 - A street that's cut off on the stroke of eight counts as a cut.
 - A gap of over a quarter of a second between frames is a stall, and the island moves on by only that quarter.
+- At 8:00:00 the rehearsal is over, so the hall's blackboard no longer follows the mains. The figures still give the pitch.
+- Listening can stop on any second. The arrows move ten seconds from there, and a practice can start there.
+- Choosing eight o'clock while listening ends the listening, with no bell. So does going back to the real evening.
+- An arrow that's still held from play at eight o'clock doesn't move the moment, until it's pressed again.
+- A finger that goes up or down from the strip scrolls the page, and chooses no moment.
+- The strip's supply, demand and switches are as they were through each second, after its moves. The figures are from before them.
+- A practice that reaches eight replaces the practice that it was taken over from.
 - Streets come back by themselves, in the reverse order.
 - The town clock shares the powerhouse's line, which is never cut, so it counts every cycle.
 - The hall goes last. The choir then stops, and the pianist plays on.
@@ -88,4 +104,4 @@ It has been tried only in Chromium, and its sound has been measured but not yet 
 
 In site/src, rules/ has the grid, sound/ has the synthesizer, and views/ has what's drawn. The first two have no vars or views. game.stet has the state, and speaker.stet and web_audio.stet carry it to the audio thread. test/ has the scripts that play the built site.
 
-The page uses Stet's look, icons, dialog and shortcuts. It leaves out data_table, because the posted order and the log of cuts are short lists whose order is their meaning. It leaves out toasts, which would cover the controls during play, and tabs, since the evenings are a choice for the buttons below them. The keys are printed by their controls, so there are no tooltips.
+The page uses Stet's look, icons, dialog and shortcuts. It leaves out data_table, because the posted order and the log of cuts are short lists whose order is their meaning. It leaves out toasts, which would cover the controls during play, and tabs, since the evenings are a choice for the buttons below them. The keys are printed by their controls, so there are no tooltips. The report's strip has one pen and neither pans nor zooms, so it leaves out range_slider, zoomable and gestures. It leaves out undo, which would keep a whole copy of the trace for each second.
