@@ -1,4 +1,4 @@
-// The keyboard. One list feeds both the keys and the sheet that explains them.
+// The keyboard. One list feeds both the keys of play and the sheet that explains them.
 import widgets/shortcuts { Command }
 import ./game { Phase }
 import ./speaker
