@@ -19,6 +19,7 @@ Choose one of three evenings. Each runs from seven to eight o'clock, which takes
 - **The water gate** (← →) gives up to 100 kW while the pond lasts, and then the stream's 30.
 - **The diesel** (D) gives 40 kW, but needs four of the island's minutes to warm up, and over three more to take the load.
 - **The heaters** (H) can wait for up to eight minutes, and take half as much again until they've caught up.
+- **Put back** (1 to 5), on the notice of the posted order, lights a dark street at once if the mains are at 49.5 Hz or more. Otherwise nothing happens, and the attempt is forgotten. Streets go back last off, first on, as they do by themselves. The cut ends at that second and still counts, and any streets that are left start their minute again. It's a move like any other, and doesn't cost "All by ear".
 - **The tea towel** (T) hides the meters and the trace, and gives the town clock's error only as it stood at the latest ten-minute mark. An evening counts as played by ear if it's never lifted.
 - P pauses, as does leaving the tab, and M mutes on any screen.
 
@@ -88,7 +89,9 @@ It has been tried only in Chromium, and its sound has been measured but not yet 
 - Under the towel, the clock is read every ten minutes from 7:00 to 7:50, as in "At 7:10 the town clock was 7.30 s slow". The reading is the same whether or not the towel was down at the mark, and during a pause. The running figure shows at all other times.
 - A street that's cut off on the stroke of eight counts as a cut.
 - A gap of over a quarter of a second between frames is a stall, and the island moves on by only that quarter.
-- At 8:00:00 the rehearsal is over, so the hall's blackboard no longer follows the mains. The figures still give the pitch.
+- **A street can't be put back out of turn.** The ticket for "Put back" names no order, but no street may be dark while one before it is lit. So with four streets dark, only 4 works, and then 3. The other dark streets' buttons are greyed until their turn, and their keys do nothing.
+- A button looks the same on either side of 49.5 Hz, or it would be a meter that the towel doesn't cover. A held key tries only once.
+- At 8:00:00 the rehearsal is over, so the singers and the pianist are at ease. The blackboard still follows the mains.
 - Listening can stop on any second. The arrows move ten seconds from there, and a practice can start there.
 - Choosing eight o'clock while listening ends the listening, with no bell. So does going back to the real evening.
 - An arrow that's still held from play at eight o'clock doesn't move the moment, until it's pressed again.
