@@ -12,7 +12,7 @@ import ./protection { Protection, Street }
 const first_gate = 56
 
 // These are all the things that the player can do to the grid.
-pub type Order = set_gate(Percent) | switch_diesel | switch_heaters
+pub type Order = set_gate(Percent) | switch_diesel | switch_heaters | put_back(Street)
 
 pub data Outage { street: Street, from: Int, until: Int? = none }
 
@@ -48,18 +48,30 @@ pub type Grid {
   claim every street: Street {
     @protection.is_lit(street) or is_logged_as_dark(@outages, street)
   }
+  // A cut that hasn't ended is of a street that's dark, and is that street's only one.
+  claim has_no_stale_cut(@outages, @protection)
   // Each cut in the log began at a second when the frequency was under that street's figure.
   claim every outage in @outages {
     0 <= outage.from <= @trace.size and @frequency_at(outage.from) < outage.street.cut_below
   }
-  // The player reaches the pitch, the streets and the clock only by way of supply and demand.
+  // The player reaches the pitch and the clock only by way of supply and demand.
   claim every method except [run_for_a_second] {
     @frequency == old @frequency
-      and @protection == old @protection
       and @clock == old @clock
       and @trace == old @trace
       and @evening == old @evening
-      and @outages == old @outages
+  }
+  // The player can't darken a street at a stroke, or light one on mains that are still struggling.
+  claim every method except [run_for_a_second] {
+    every street: Street {
+      @is_lit(street) == (old self).is_lit(street) or (@is_lit(street) and @frequency >= 49_500_000)
+    }
+  }
+  // Nothing wipes out a cut, or changes whose it was or when it began.
+  claim every method {
+    @outages.size >= old @outages.size and every i, before in old @outages {
+      @outages[i].street == before.street and @outages[i].from == before.from
+    }
   }
   // No order makes or loses any water, fuel or heat, or changes the supply at a stroke.
   claim every method except [run_for_a_second] {
@@ -180,11 +192,40 @@ pub fn Grid.obey(edit self, order: Order) {
     else => old @heaters.is_postponed
   }
 
+  // The last street out is put back at once on mains of 49.5 Hz or more, and the minute starts
+  // again. Any other attempt leaves no mark, and no other order touches the relays or the log.
+  claim every street: Street {
+    @is_lit(street) == ((old self).is_lit(street) or (old self).is_put_back_by(order, street))
+  }
+
+  spec is_any_put_back = any street: Street { (old self).is_put_back_by(order, street) }
+  claim if is_any_put_back { @protection.steady_seconds == 0 }
+  claim if not is_any_put_back { @protection == old @protection and @outages == old @outages }
+  claim if order is :put_back(_) and not is_any_put_back { self == old self }
+
+  // That street's cut ends at this second, and the log is otherwise as it was.
+  claim @outages.size == old @outages.size
+  claim every i, before in old @outages {
+    ends_now = before.until is none and (old self).is_put_back_by(order, before.street)
+    @outages[i].until == if ends_now { some(@trace.size) } else { before.until }
+  }
+
   match order {
     :set_gate(setting) => @hydro.set_gate(setting)
     :switch_diesel => @diesel.start_or_stop()
     :switch_heaters => @heaters.postpone_or_release()
+    :put_back(street) => {
+      @protection.put_back(street, @frequency)
+      log_outages(edit @outages, @protection, @trace.size)
+    }
   }
+}
+
+spec fn Grid.is_put_back_by(self, order: Order, street: Street) -> Bool {
+  order == :put_back(street)
+    and @frequency >= 49_500_000
+    and not @is_lit(street)
+    and @is_lit_beyond(street)
 }
 
 pub fn Grid.run_for_a_second(edit self) {
@@ -343,6 +384,16 @@ spec fn nearer(value: Int, target: Int, step: Int) -> Int {
 
 spec fn is_logged_as_dark(outages: [Outage], street: Street) -> Bool {
   any outage in outages { outage.street == street and outage.until is none }
+}
+
+spec fn has_no_stale_cut(outages: [Outage], protection: Protection) -> Bool {
+  every i, outage in outages {
+    if outage.until is none {
+      not protection.is_lit(outage.street) and every j, other in outages {
+        j == i or other.street != outage.street or other.until is not none
+      }
+    }
+  }
 }
 
 fn log_outages(edit outages: List<Outage>, protection: Protection, second: Int) {

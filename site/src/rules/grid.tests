@@ -66,3 +66,121 @@ test "the log has an outage for just the seconds that a street was dark" {
   expect grid.outages.count(outage => outage.street == :quarry) > 1
   expect logged.sorted_by(((second, street)) => (second, Int(street))) == dark
 }
+
+// Returns when each cut ended, of those that ended in this span.
+fn Grid.returns(self, from: Int, to: Int) -> List<(Street, Int)> {
+  ended = @outages.filter_map(it => it.until.map(second => (it.street, second)))
+  ended.filter(((_, second)) => from <= second <= to).sorted_by(((_, second)) => second)
+}
+
+test "a street that's put back draws from that second, and can be cut off again" {
+  var grid = Grid(:monday)
+  grid.run_until(1500)
+  before = copy grid
+  grid.obey(:put_back(:quarry))
+  expect grid.is_lit(:quarry) and grid.frequency == before.frequency
+  expect grid.demand() == mains.drawn_at(grid.frequency, 56_000)
+  expect grid.outages == [Outage { street: :quarry, from: 979, until: 1500 }]
+  grid.run_until(3600)
+  expect grid.outages[1].street == :quarry and grid.outages[1].from == 1799
+  expect grid.outages.size == 7 and grid.clock_error_ms() == -69_060
+}
+
+test "a lit street, low mains or a street out of turn leaves the evening as it would have been" {
+  (second, street) = each(
+    (120, Street.quarry),
+    (1480, Street.quarry),
+    (2760, Street.quarry),
+    (2760, Street.shore),
+    (2760, Street.hall),
+  )
+
+  var grid = Grid(:monday), idle = Grid(:monday)
+  grid.run_until(second)
+  grid.obey(:put_back(street))
+  grid.run_until(3600)
+  idle.run_until(3600)
+  expect grid == idle and idle.clock_error_ms() == -67_560
+  expect idle.returns(0, 1800) == [(:quarry, 1545)]
+}
+
+test "the streets that are left come back a minute apart, from the last one that was put back" {
+  var grid = Grid(:monday)
+  grid.run_until(2760)
+  grid.obey(:put_back(:brae))
+  var both = copy grid
+  grid.run_until(3600)
+  expect grid.returns(2700, 3000)
+    == [(:brae, 2760), (:shore, 2820), (:boatyard, 2880), (:quarry, 2940)]
+  expect grid.outages.size == 7 and grid.clock_error_ms() == -79_080
+
+  both.run_until(2790)
+  both.obey(:put_back(:shore))
+  both.run_until(3600)
+  expect both.returns(2700, 3000)
+    == [(:brae, 2760), (:shore, 2790), (:boatyard, 2850), (:quarry, 2910)]
+  expect both.outages.size == 7 and both.clock_error_ms() == -82_660
+}
+
+test "every street can be put back within one second, and each cut still counts" {
+  var grid = Grid(:monday)
+  grid.obey(:set_gate(0))
+  grid.run_until(600)
+  grid.obey(:set_gate(100))
+  while grid.frequency < 49_500_000 { grid.run_for_a_second() }
+  for street in reverse Street.all { grid.obey(:put_back(street)) }
+  expect Street.all.all(street => grid.is_lit(street))
+  expect grid.outages.map(it => it.until) == List.filled(5, some(grid.second()))
+}
+
+// This is a plain model of the relays, with a stack of the cuts that haven't ended.
+type Relays { log: List<Outage> = [], open: List<Int> = [], good_seconds: Int = 0 }
+
+fn Relays.close_the_last(edit self, second: Int) {
+  last = @open.pop() else panic("no street is dark")
+  @log[last].until = second
+  @good_seconds = 0
+}
+
+fn Relays.put_back(edit self, street: Street, frequency: Int, second: Int) {
+  last = @open.last() else return
+  if @log[last].street == street and frequency >= 49_500_000 { @close_the_last(second) }
+}
+
+fn Relays.watch(edit self, frequency: Int, second: Int) {
+  for street in Street.all {
+    if frequency < street.cut_below and @is_lit(street) {
+      @open.push(@log.size)
+      @log.push(Outage { street, from: second })
+    }
+  }
+
+  @good_seconds = if frequency >= 49_500_000 and @open.size > 0 { @good_seconds + 1 } else { 0 }
+  if @good_seconds == 60 { @close_the_last(second) }
+}
+
+fn Relays.is_lit(self, street: Street) -> Bool { @open.all(at => @log[at].street != street) }
+
+test "the streets and the log match a plain model, whichever are put back and when" (
+  evening: Evening,
+  presses: List<(Street, u8)>,
+) {
+  var grid = Grid(evening), relays = Relays {}, made = 0, due = 0
+  while grid.second() < 1800 {
+    // The gate swings, so that there are many dips and recoveries for the presses to fall in.
+    grid.obey(:set_gate(if grid.second() % 600 < 250 { 0 } else { 100 }))
+    if grid.second() == due and not presses.is_empty() {
+      (street, wait) = presses[made % presses.size]
+      grid.obey(:put_back(street))
+      relays.put_back(street, grid.frequency, grid.second())
+      made += 1
+      due += 1 + Int(wait) % 20
+    }
+
+    grid.run_for_a_second()
+    relays.watch(grid.frequency, grid.second())
+    expect Street.all.all(street => grid.is_lit(street) == relays.is_lit(street))
+  }
+
+  expect grid.outages == relays.log and relays.log.any(it => it.until is not none)
+}

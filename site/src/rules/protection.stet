@@ -23,6 +23,9 @@ pub fn Protection.new() -> Protection { Protection { dark_count: 0, steady_secon
 
 pub fn Protection.is_lit(self, street: Street) -> Bool { Int(street) >= @dark_count }
 
+// Streets come back last off, first on, whether by themselves or by hand.
+pub fn Protection.is_next_back(self, street: Street) -> Bool { Int(street) == @dark_count - 1 }
+
 pub proof fn keeps_the_posted_order(protection: Protection, earlier: Street, later: Street) {
   claim if Int(earlier) < Int(later) and protection.is_lit(earlier) { protection.is_lit(later) }
   claim if Int(earlier) < Int(later) { earlier.cut_below > later.cut_below }
@@ -46,6 +49,13 @@ pub fn Protection.watch_for_a_second(edit self, frequency: Frequency) {
   is_recovering = @dark_count > 0 and frequency >= restore_from
   @steady_seconds = if is_recovering { @steady_seconds + 1 } else { 0 }
   if @steady_seconds == restore_seconds {
+    @dark_count -= 1
+    @steady_seconds = 0
+  }
+}
+
+pub fn Protection.put_back(edit self, street: Street, frequency: Frequency) {
+  if frequency >= restore_from and @is_next_back(street) {
     @dark_count -= 1
     @steady_seconds = 0
   }

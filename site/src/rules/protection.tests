@@ -37,3 +37,26 @@ test "a dip starts the steady minute again" {
   protection.watch(50_000_000, seconds: 59)
   expect protection.dark() == [:quarry]
 }
+
+test "a street is put back by hand at 49.5 Hz, and not just under it" {
+  var protection = Protection()
+  protection.watch(47_900_000)
+  protection.put_back(:quarry, 49_499_999)
+  expect protection.dark() == [:quarry]
+  protection.put_back(:quarry, 49_500_000)
+  expect protection.dark().is_empty()
+}
+
+test "putting a street back starts the minute again, but a lit street or one out of turn doesn't" {
+  (street, dark, wait) =
+    each((Street.shore, 2, 60), (Street.quarry, 3, 1), (Street.boatyard, 3, 1), (Street.brae, 3, 1))
+
+  var protection = Protection()
+  protection.watch(46_900_000)
+  protection.watch(50_000_000, seconds: 59)
+  protection.put_back(street, 50_000_000)
+  protection.watch(50_000_000, seconds: wait - 1)
+  expect protection.dark() == Street.all[..dark]
+  protection.watch(50_000_000)
+  expect protection.dark() == Street.all[..dark - 1]
+}

@@ -1,6 +1,7 @@
 // How the choir sounds at a given frequency, and how a whole evening is judged.
-import ./grid { Grid }
+import ./grid { Grid, Order }
 import ./mains
+import ./recording
 
 // Half a hertz is about a sixth of a semitone.
 pub const in_tune_within = 500_000
@@ -51,3 +52,10 @@ pub fn Verdict.meets(self, goal: Goal) -> Bool {
 }
 
 pub fn Verdict.stars(self) -> Int { Goal.all.count(goal => @meets(goal)) }
+
+// No order, not even putting a street back, takes a cut off the report or wins the lights' star.
+pub proof fn no_order_makes_up_for_a_cut(grid: Grid, order: Order) {
+  spec after = Verdict.of(recording.after_order(grid, order))
+  claim after.outage_count == Verdict.of(grid).outage_count
+  claim after.meets(:lights) == Verdict.of(grid).meets(:lights)
+}
