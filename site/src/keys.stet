@@ -1,6 +1,7 @@
 // The keyboard. One list feeds both the keys of play and the sheet that explains them.
 import widgets/shortcuts { Command }
 import ./game { Phase }
+import ./rules/protection { Street }
 import ./speaker
 
 pub type Move =
@@ -8,6 +9,7 @@ pub type Move =
   | close_gate
   | diesel
   | heaters
+  | put_back(Street)
   | towel
   | pause
   | mute
@@ -23,7 +25,12 @@ pub const commands: List<Command<Move>> = [
   Command { id: :towel, label: "Cover or uncover the meters", keys: "t" },
   Command { id: :mute, label: "Mute or unmute", keys: "m" },
   Command { id: :pause, label: "Pause, or carry on", keys: "p" },
-]
+] + Street.all.map(put_back_command)
+
+// A street's key is its number on the notice.
+pub fn put_back_command(street: Street) -> Command<Move> {
+  Command { id: :put_back(street), label: "Put back {street.title}", keys: "{Int(street) + 1}" }
+}
 
 const report_commands: List<Command<Move>> = [
   Command { id: :earlier, label: "Look ten seconds earlier", keys: "left" },
@@ -61,6 +68,7 @@ pub fn press(event: KeyEvent) {
     _ if event.repeat => {}
     :diesel => game.give(:switch_diesel)
     :heaters => game.give(:switch_heaters)
+    :put_back(street) => game.give(:put_back(street))
     :towel => game.move_towel()
     :listen => speaker.listen_or_stop()
     :mute => speaker.mute_or_unmute()
