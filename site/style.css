@@ -42,6 +42,11 @@ button.primary { background: var(--brass); color: var(--ink); font-weight: 700; 
 kbd.shortcut kbd { min-width: 1.5em; padding: 0.1em 0.3em; border: 1px solid var(--edge); border-radius: 0.25rem; background: var(--well); color: var(--cream); font-size: 0.8rem; text-align: center; }
 dialog { background: var(--enamel); }
 
+/* The pause's buttons stay in sight below its sheet of keys. */
+@media (max-height: 44rem) {
+  dialog dl > div { padding-block: 0.1rem; }
+}
+
 .stage { display: grid; grid-template-columns: 760fr 480fr; gap: var(--gutter); }
 
 /* In a short window the pictures give way, so that the controls stay in sight. */
@@ -54,7 +59,7 @@ dialog { background: var(--enamel); }
 .stage figure > svg { display: block; width: 100%; }
 .stage figcaption { margin: 0; }
 
-.desk { display: grid; grid-template-columns: 14rem 1fr 13rem; gap: var(--gutter); }
+.desk { display: grid; grid-template-columns: 14rem 1fr 14rem; gap: var(--gutter); }
 
 .panel {
   display: flex;
@@ -87,6 +92,7 @@ dialog { background: var(--enamel); }
 @media (max-width: 70rem) {
   .desk { grid-template-columns: repeat(2, minmax(0, 1fr)); }
   .desk .controls { grid-area: 1 / 1 / auto / -1; }
+  .desk .meters { align-self: start; min-height: 11rem; }
 }
 
 @media (max-width: 44rem) {

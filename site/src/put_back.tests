@@ -25,6 +25,25 @@ fn findings(tab: BrowserTab) -> Text { text_at(tab, ".finding h3") }
 
 fn demand(tab: BrowserTab) -> Text { text_at(tab, ".meters dl div:last-child dd") }
 
+test "Quarry Road's button lights it at once, and it can be cut off again" {
+  set_time_limit(120s)
+  tab = begin_monday()
+  pass_minutes(25)
+  expect dark_count(tab) == 1 and text_at(tab, ".figure") == "49.62 Hz" and demand(tab) == "48 kW"
+  tab.click("Put back Quarry Road")
+  expect dark_count(tab) == 0 and text_at(tab, ".figure") == "49.62 Hz" and demand(tab) == "55 kW"
+  pass_seconds(295)
+  expect_dark_after(tab, 4, 1)
+  pass_minutes(31)
+  expect text_at(tab, ".report .stars") == "☆☆☆"
+  expect findings(tab)
+    == "The town clock is 69.06 s slow | In tune for 24% of the hour | 7 power cuts"
+  expect tab.is_visible("Quarry Road, 7:16 to 7:25") and tab.count(css(".posted")) == 0
+
+  // The cut began at 979 s past seven, and the strip's band runs from there to 1,500 s.
+  expect tab.attribute(css(".outage[x='979']"), "width") == "521"
+}
+
 test "a lit street's key does nothing, nor does a key that's pressed or held on low mains" {
   set_time_limit(120s)
   tab = begin_monday()

@@ -1,5 +1,6 @@
 // The notice on the powerhouse wall.
 import ../game
+import ../keys
 import ../rules/protection { Street }
 import ./words
 
@@ -13,9 +14,26 @@ pub view PostedOrder() {
           <span class="street">{street.title}</span>
           if is_dark { <b>"off"</b> }
           <span class="limit">{words.hertz(street.cut_below, places: 1)}</span>
+          if is_dark { <PutBack street={street}/> }
         </li>
       }
     </ol>
-    <p>"One comes back for each minute above {words.hertz(protection.restore_from, places: 1)}."</p>
+    good_mains = words.hertz(protection.restore_from, places: 1)
+    <p>"Above {good_mains}, the last one off comes back in a minute, or by hand."</p>
   </section>
+}
+
+// Low mains don't grey the button, since that would tell flat from sharp under the towel.
+view PutBack(street: Street) {
+  live command = keys.put_back_command(street)
+
+  <button
+    class="plain"
+    aria-label={@command.label}
+    aria-keyshortcuts={@command.keys}
+    disabled={not game.island.protection.is_next_back(street)}
+    on.click={game.give(:put_back(street))}
+  >
+    "Put back"
+  </button>
 }
