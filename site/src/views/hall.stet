@@ -16,7 +16,10 @@ pub view Hall() {
   live tuning = verdict.tuning(@frequency)
 
   // Someone who's playing by ear can see that the choir is unhappy, but not which way it has gone.
-  live cents = if game.is_covered { 0 } else { verdict.cents(@frequency).clamp(-100, 100) }
+  live cents = if game.is_covered { 0 } else { shown_cents(@frequency) }
+
+  // At eight o'clock the scene has no pitch, as nobody is singing, but the mains still have one.
+  live chalked = if @seen.is_over { shown_cents(game.island.frequency) } else { @cents }
 
   <figure class="hall" class.unlit={@is_dark}>
     <svg
@@ -26,7 +29,7 @@ pub view Hall() {
       aria-label="The choir in the hall, between the refrigerator and the piano"
     >
       <Walls/>
-      <Blackboard cents={@cents} shows_choir={not game.is_covered and not @is_dark}/>
+      <Blackboard cents={@chalked} shows_choir={not game.is_covered and not @is_dark}/>
       <Refrigerator is_humming={@seen.is_hall_lit}/>
       <Piano is_playing={@is_rehearsing} is_glaring={@tuning != :in_tune}/>
       for singer in singers.choir {
@@ -55,6 +58,8 @@ pub view Hall() {
     </figcaption>
   </figure>
 }
+
+fn shown_cents(frequency: Int) -> Int { verdict.cents(frequency).clamp(-100, 100) }
 
 table complaint(tuning: Tuning, is_by_ear: Bool) -> Str {
   _     | true  => "“Somebody is out of tune, and it isn't the piano.”"

@@ -45,3 +45,23 @@ test "the choir stops when Hall Square is cut off" {
   pass_minutes(10)
   expect tab.count(css(".hall.unlit")) == 1 and tab.count(css(".mouth, .humming")) == 0
 }
+
+test "at eight o'clock the blackboard follows the mains, though the rehearsal is over" {
+  set_time_limit(120s)
+
+  // The choir is drawn a unit down for every four cents flat, up to a semitone either way.
+  (minute, gate, mains, place, place_before) =
+    each((50, "100", "60.00 Hz", -25, -25), (59, "0", "49.08 Hz", 8, 6))
+  tab = begin_monday()
+  pass_minutes(minute)
+  tab.type("Water gate", gate)
+  pass_minutes(60 - minute)
+  expect text_at(tab, ".moment") == "8:00:00" and playing.figure(tab, "Pitch").starts_with(mains)
+  expect tab.attribute(css(".sung"), "transform") == "translate(0 {place})"
+  expect text_at(tab, ".hall figcaption") == "“Same time next week, everyone.”"
+  expect tab.count(css(".singer > g[transform='translate(0 0)']")) == 7
+  expect tab.count(css(".mouth, .pianist ellipse")) == 0
+
+  tab.press("left")
+  expect tab.attribute(css(".sung"), "transform") == "translate(0 {place_before})"
+}
