@@ -10,10 +10,12 @@ const movesPerFrame = 30
 const slowestUsualMs = 100
 
 // This runs in the page. It notes the pictures at each ten seconds, before that second's moves.
+// It returns how many streets it put back.
 async function playBusily(movesPerFrame) {
   window.pictures = () => document.querySelector(".stage").innerHTML
   window.played = []
   const slider = document.querySelector("[aria-label='Water gate']")
+  let putBack = 0
   await passFrames(0)
   for (let frame = 0; frame < 720; frame++) {
     if (frame % 2 === 0) played.push(pictures())
@@ -24,10 +26,15 @@ async function playBusily(movesPerFrame) {
 
     document.querySelector(".heaters .lever").click()
     if (frame % 90 === 0) document.querySelector(".diesel .lever").click()
+    const button = document.querySelector(".posted button:enabled")
+    button?.click()
+    await Promise.resolve()
+    if (button?.isConnected === false) putBack++
     await passFrames(1)
   }
 
   played.push(pictures())
+  return putBack
 }
 
 // This runs in the page. It times each move of the pointer, up to when the page has been laid out.
@@ -54,7 +61,8 @@ async function firstDifference(step) {
 await withSite(process.env.SITE, async open => {
   const page = await open(holdTheIsland)
   await click(page, "Play with the meters")
-  await page.run(playBusily, movesPerFrame)
+  const putBack = await page.run(playBusily, movesPerFrame)
+  if (putBack === 0) throw new Error("No street was put back")
   await page.run(timeTheDrag)
   await page.mouse("mousePressed", await placeOf(page, 1800))
   for (let step = 360; step >= 0; step -= 2) {
@@ -67,4 +75,5 @@ await withSite(process.env.SITE, async open => {
   const usualMs = tookMs[tookMs.length >> 1]
   if (!(usualMs < slowestUsualMs)) throw new Error(`A move of the drag usually took ${usualMs} ms`)
   console.log(`ok: after ${720 * movesPerFrame} moves, a drag takes ${usualMs.toFixed(1)} ms a step`)
+  console.log(`ok: ${putBack} streets were put back along the way`)
 })

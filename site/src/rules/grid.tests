@@ -184,3 +184,23 @@ test "the streets and the log match a plain model, whichever are put back and wh
 
   expect grid.outages == relays.log and relays.log.any(it => it.until is not none)
 }
+
+// The figures are from the program as it was before streets could be put back.
+test "a busy evening in which nothing is put back ends exactly as it used to" {
+  (evening, microcycles, cuts, dark_seconds) = each(
+    (Evening.monday, 191_573_367_449, 13, 6216),
+    (Evening.wednesday, 185_597_068_650, 14, 7231),
+    (Evening.saturday, 185_438_141_407, 12, 6127),
+  )
+
+  var grid = Grid(evening)
+  for second in 0..3600 {
+    if second % 300 == 0 { grid.obey(:set_gate(second * 7 % 101)) }
+    if second % 700 == 0 { grid.obey(:switch_diesel) }
+    if second % 450 == 0 { grid.obey(:switch_heaters) }
+    grid.run_for_a_second()
+  }
+
+  expect grid.clock.microcycles == microcycles and grid.outages.size == cuts
+  expect grid.outages.sum(it => (it.until else 3600) - it.from) == dark_seconds
+}

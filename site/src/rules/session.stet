@@ -65,7 +65,7 @@ pub fn Session.obey(edit self, order: Order) {
   require not @is_over()
 
   claim @current().grid == recording.after_order(old @current().grid, order)
-  claim @is_practice() == old @is_practice()
+  claim @is_practice() == old @is_practice() and @is_by_ear == old @is_by_ear
 
   if edit @under_way is some(practice) { practice.obey(order) } else { @real.obey(order) }
 }
