@@ -40,11 +40,12 @@ These are proved, for every second of every evening, whatever the player does. T
 - **Protection cuts off streets in the posted order.** A street is cut off just when the frequency drops under its posted figure, and is never dark while one before it is lit. None is cut off while supply meets demand, or put back under 49.5 Hz.
 - **The town clock advances by exactly the cycles generated,** to the millionth of a cycle. It shows only finished cycles, and its error is a fiftieth of a second for each of those too many or too few.
 - **A dark street draws nothing.** The demand is the powerhouse's, and that of the lamps, heaters and appliances in each lit street. A cut takes at least 5 kW off the load, as rated at 50 Hz.
-- **Streets come back.** Each unbroken minute at 49.5 Hz or more brings back the last one out, and nothing else does.
+- **Streets come back.** Each unbroken minute at 49.5 Hz or more brings back the last one out. So does putting that street back by hand at 49.5 Hz or more, at once, which starts the minute again. Nothing else does, and any other attempt leaves the grid exactly as it was.
+- **Putting a street back never wipes out a cut,** wins the star for the lights or costs "All by ear". It ends that street's cut at that second, and leaves the rest of the log, the pitch and the clock as they were. No other order touches the relays or the log.
 - **No order makes water, fuel or heat.** Each works its own control, and no other.
 - **Each second uses what it should.** The pond gains the stream's water and loses the turbine's, and spills only when it's full. The diesel burns fuel just when it's on, is never on without any, and takes up its load only after four minutes of warming. The supply never adds up to more than the pond, the stream and the fuel had in them.
 - **Heat that's postponed or cut off is owed in full,** and is paid back only by what the heaters add to the load, as rated at 50 Hz. They're never postponed once the water is cold.
-- **The log of cuts bears the relays out.** Every dark street is in it, and each cut in it began under that street's posted figure. The lowest and highest pitch that are given to the report are the evening's own, up to and including eight o'clock.
+- **The log of cuts bears the relays out.** Every dark street is in it, every cut that hasn't ended is of a dark street, and each cut in it began under that street's posted figure. The lowest and highest pitch that are given to the report are the evening's own, up to and including eight o'clock.
 - **No order and no second makes the grid panic.**
 
 For going back over an evening, the claims are in [recording.stet](site/src/rules/recording.stet) and [session.stet](site/src/rules/session.stet).
@@ -69,9 +70,10 @@ The rest is only tested:
 - **The synthesizer,** by measuring its samples. The hum, the saws and each section of the choir go flat and sharp with the mains, the diesel fires as fast as it turns, and the piano holds. Each further kettle or saw adds to the sound. The hum and the saws fade on the note that they had.
 - **What reaches the loudspeakers.** [test/listen.mjs](test/listen.mjs) plays the built site in Chromium, and listens to both channels. The hum and the choir follow the meter while the piano holds, and a mute or a pause is silent. An evening that's heard again has the hum that it had, and a breaker or the bell for time passing but not for a jump. It also sees that the page warns of having no sound just when it has none.
 - **The tea towel.** Under it, nothing on the page tells flat from sharp but the streets' lights, the turning hands and wheel, and the ten-minute reading. [test/towel.mjs](test/towel.mjs) compares the whole page's markup in seven pairs of evenings, one flat and one sharp, none later than 7:14. One pair are practices. The same moves give the same pitch, cuts, clock and stars with the towel up or down.
-- **Looking back.** [test/drag.mjs](test/drag.mjs) plays an evening of over 20,000 moves, and drags through its report. At every twenty seconds the pictures' markup is what it was in play, and comes promptly.
+- **Looking back.** [test/drag.mjs](test/drag.mjs) plays an evening of over 20,000 moves, with streets put back, and drags through its report. At every twenty seconds the pictures' markup is what it was in play, and comes promptly.
 - **The pace.** The page runs twenty of the grid's seconds in each real one, at 4 to 144 frames a second, and doesn't charge for a stall.
-- The figures in the tables, how far a surplus moves the frequency, and just when each cut in the log began and ended.
+- **Putting back, on the page.** The buttons and keys reach the right street, and only during play. It strikes no breaker. Nothing shifts as a button appears, and on a phone each is at least 44 pixels each way. On all three evenings, a busy hour with nothing put back ends as it did before there were buttons.
+- The figures in the tables, how far a surplus moves the frequency, and just when each cut in the log began, or ended by itself.
 - Counting the stars, that all three can be won on each evening, and saving a result, even from two tabs or [just before a crash](test/crash.mjs).
 - The controls, the keys, and the figures and drawings on the page.
 
@@ -90,7 +92,7 @@ It has been tried only in Chromium, and its sound has been measured but not yet 
 - A street that's cut off on the stroke of eight counts as a cut.
 - A gap of over a quarter of a second between frames is a stall, and the island moves on by only that quarter.
 - **A street can't be put back out of turn.** The ticket for "Put back" names no order, but no street may be dark while one before it is lit. So with four streets dark, only 4 works, and then 3. The other dark streets' buttons are greyed until their turn, and their keys do nothing.
-- A button looks the same on either side of 49.5 Hz, or it would be a meter that the towel doesn't cover. A held key tries only once.
+- A button looks the same on either side of 49.5 Hz, or it would be a meter that the towel doesn't cover. A held key tries only once. In a wide window, the button stands where the notice would say "off".
 - At 8:00:00 the rehearsal is over, so the singers and the pianist are at ease. The blackboard still follows the mains.
 - Listening can stop on any second. The arrows move ten seconds from there, and a practice can start there.
 - Choosing eight o'clock while listening ends the listening, with no bell. So does going back to the real evening.
@@ -98,7 +100,7 @@ It has been tried only in Chromium, and its sound has been measured but not yet 
 - A finger that goes up or down from the strip scrolls the page, and chooses no moment.
 - The strip's supply, demand and switches are as they were through each second, after its moves. The figures are from before them.
 - A practice that reaches eight replaces the practice that it was taken over from.
-- Streets come back by themselves, in the reverse order.
+- Streets that are left come back by themselves, in the reverse order.
 - The town clock shares the powerhouse's line, which is never cut, so it counts every cycle.
 - The hall goes last. The choir then stops, and the pianist plays on.
 - The choir sings three traditional rounds: "Oh, How Lovely Is the Evening", "Dona Nobis Pacem" and Tallis's Canon.
