@@ -34,36 +34,40 @@ The evening ends with its pitch trace, the town clock's error and the stars that
 
 ## The rules that it keeps
 
-These are proved, for every second of every evening, whatever the player does. The main claims are in [grid.stet](site/src/rules/grid.stet).
+These are proved, for every second of every evening, whatever moves the player makes. A move is setting the gate, switching the diesel or the heaters, or putting a street back. The main claims are in [grid.stet](site/src/rules/grid.stet).
 
 - **The frequency rises just when supply exceeds demand, and falls just when it's short,** except that it can't pass 0 or 60 Hz.
 - **Protection cuts off streets in the posted order.** A street is cut off just when the frequency drops under its posted figure, and is never dark while one before it is lit. None is cut off while supply meets demand, or put back under 49.5 Hz.
 - **The town clock advances by exactly the cycles generated,** to the millionth of a cycle. It shows only finished cycles, and its error is a fiftieth of a second for each of those too many or too few.
 - **A dark street draws nothing.** The demand is the powerhouse's, and that of the lamps, heaters and appliances in each lit street. A cut takes at least 5 kW off the load, as rated at 50 Hz.
-- **Streets come back.** Each unbroken minute at 49.5 Hz or more brings back the last one out. So does putting that street back by hand at 49.5 Hz or more, at once, which starts the minute again. Nothing else does, and any other attempt leaves the grid exactly as it was.
-- **Putting a street back never wipes out a cut,** wins the star for the lights or costs "All by ear". It ends that street's cut at that second, and leaves the rest of the log, the pitch and the clock as they were. No other order touches the relays or the log.
-- **No order makes water, fuel or heat.** Each works its own control, and no other.
+- **Streets come back, last off, first on.** One comes back after each unbroken minute at 49.5 Hz or more. With the mains that high, it can also be put back by hand at once, which starts the minute again. Nothing else lights a street, and any other attempt changes nothing.
+- **Putting a street back never wipes out a cut,** or wins the star for the lights. It ends that street's cut at that second, and leaves the other cuts, the pitch and the clock as they were. No other move touches a street or a cut.
+- **No move makes water, fuel or heat.** Each works its own control, and no other.
 - **Each second uses what it should.** The pond gains the stream's water and loses the turbine's, and spills only when it's full. The diesel burns fuel just when it's on, is never on without any, and takes up its load only after four minutes of warming. The supply never adds up to more than the pond, the stream and the fuel had in them.
 - **Heat that's postponed or cut off is owed in full,** and is paid back only by what the heaters add to the load, as rated at 50 Hz. They're never postponed once the water is cold.
-- **The log of cuts bears the relays out.** Every dark street is in it, every cut that hasn't ended is of a dark street, and each cut in it began under that street's posted figure. The lowest and highest pitch that are given to the report are the evening's own, up to and including eight o'clock.
-- **No order and no second makes the grid panic.**
+- **The log of cuts agrees with the streets.** A street is dark just when it has a cut that hasn't ended, and each cut began under that street's posted figure. The number of cuts, and just when each began or ended by itself, are only tested.
+- **The lowest and highest pitch are the evening's own,** up to and including eight o'clock.
+- **No move and no second stops the grid with an error.**
 
-For going back over an evening, the claims are in [recording.stet](site/src/rules/recording.stet) and [session.stet](site/src/rules/session.stet).
+These are proved of going back over an evening. The claims are in [recording.stet](site/src/rules/recording.stet) and [session.stet](site/src/rules/session.stet).
 
-- **Every moment is kept exactly as it was played.** It comes back as the whole grid that stood at the start of that second, and no later move or second alters it. That the page shows, sounds and takes over the moment that was chosen is only tested.
-- **A practice starts from exactly its moment,** and keeps those before it. An order or a second does to it just what it would have done to the real evening. So the same moves end the same way, and all the rules above hold across a takeover.
-- **Once the real evening has ended, nothing alters it,** or whether it was played by ear. A practice that's given up leaves the one before it as it was.
-- **A practice has no result for the logbook,** and the page saves nothing except as an hour of play ends. That it saves only the result then is only tested.
-- **The supply and demand that are kept for a second account for which way the pitch went in it.** Drawing them, and the spells of the diesel and the heaters, is only tested.
+- **Every moment is kept exactly as it was played.** It comes back as the whole grid that stood at the start of that second, and no later move or second alters it.
+- **A practice starts from exactly its moment,** and keeps those before it. The same moves end the same way as in the real evening, and all the rules above still hold.
+- **No practice alters the real evening,** or whether it was played by ear. One that's given up leaves the practice before it as it was. "Play Monday again" and "On to Wednesday" forget them all.
+- **A practice has no result for the logbook.**
+- **The supply and demand that are kept for a second account for which way the pitch went in it.**
 
-Beyond those, it's proved that:
+And these are proved of the sound, the towel and the stars.
 
-- Until the evening ends, the scene that's made for the synthesizer has the grid's pitch, the same speed for a running diesel, and light in the hall just when Hall Square has it. A diesel that's giving a share of its full power has at least that share of the mains' speed. The scene has every kettle and saw that's on in a lit street, and no other. Its breakers are only tested.
-- The clock's ten-minute reading is exactly what its error was at the latest mark, and no order or second changes it before the next. That the page shows it just when the towel is down is only tested.
-- Each of the three goals is met just when the evening's trace, log of cuts and clock say so, and that log is empty just when no street has been dark. The clock is judged by what it shows, so one that's under a cycle more than five seconds fast still wins.
-- The logbook keeps at least the stars that were just won, under their own evening, and never loses one. Which of two results with equal stars it keeps is only tested.
+- **The synthesizer is told the truth until eight o'clock:** the grid's pitch, whether the hall has light, and every kettle and saw that has power, and no other. A running diesel is given the mains' speed, and no diesel is too slow for the power that it gives.
+- **The clock's ten-minute reading is exactly what its error was at the latest mark,** and nothing changes it before the next.
+- **Each of the three goals is met just when it's earned,** by the time in tune, by no street having been dark, or by the clock. The clock is judged by what it shows, so one that's less than a cycle beyond five seconds fast still wins.
+- **Entering a result in the logbook never loses a star,** and keeps at least those just won, under their own evening. Which of two results with equal stars it keeps is only tested.
+- **No move costs "All by ear".** That it's given just when the towel was never lifted is only tested.
 
-The proofs stop at those values. They take the tables as given: the posted figures, each lamp's and appliance's watts, and each evening's happenings, pond and fuel. Outside the grid's orders, seconds and demand, they're about calls that return, and don't rule out a panic. That the page runs no second after eight o'clock, that it takes over only before then, and that a saved result is in range, are checked at run time.
+**The proofs are about the rules, and not the page around them.** It's only tested that each key and button does its own job and no other, that the page draws and sounds the right figures for the right moment, and that it saves the real evening's result and nothing else. A logbook that's damaged in the browser's storage starts again from empty.
+
+The proofs take the tables as given: the posted figures, each lamp's and appliance's watts, and each evening's loads, pond and fuel. They don't rule out an error that stops the page's other work, such as looking back or making the sound. That the page runs no second after eight o'clock, that it takes over only before then, and that a saved result is in range, are checked as it runs.
 
 The rest is only tested:
 
@@ -73,7 +77,7 @@ The rest is only tested:
 - **Looking back.** [test/drag.mjs](test/drag.mjs) plays an evening of over 20,000 moves, with streets put back, and drags through its report. At every twenty seconds the pictures' markup is what it was in play, and comes promptly.
 - **The pace.** The page runs twenty of the grid's seconds in each real one, at 4 to 144 frames a second, and doesn't charge for a stall.
 - **Putting back, on the page.** The buttons and keys reach the right street, and only during play. It strikes no breaker. Nothing shifts as a button appears, and on a phone each is at least 44 pixels each way. On all three evenings, a busy hour with nothing put back ends as it did before there were buttons.
-- The figures in the tables, how far a surplus moves the frequency, and just when each cut in the log began, or ended by itself.
+- The figures in the tables, and how far a surplus moves the frequency.
 - Counting the stars, that all three can be won on each evening, and saving a result, even from two tabs or [just before a crash](test/crash.mjs).
 - The controls, the keys, and the figures and drawings on the page.
 
