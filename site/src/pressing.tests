@@ -1,0 +1,47 @@
+// What the tests of clicks and taps share. A hand goes to a place in the window, whatever is there.
+import test_tabs { BrowserTab, css, open_blank_tab }
+
+pub type Hand = finger | mouse
+
+pub fn open_in(width: Int, height: Int, hand: Hand) -> BrowserTab {
+  tab = open_blank_tab()
+  if hand == :finger { tab.add_touch_screen() }
+  tab.resize(width, height)
+  tab.visit("/")
+  tab.set_frame_rate(4)
+  tab
+}
+
+// This uses the keys, so no press has come before the test's own.
+pub fn begin_in(width: Int, height: Int, hand: Hand) -> BrowserTab {
+  tab = open_in(width, height, hand)
+  tab.press_in("Play with the meters", "enter")
+  tab
+}
+
+pub fn middle_of(tab: BrowserTab, target: Str) -> (F64, F64) {
+  box = tab.bounding_box(target)
+  (box.x + box.width / 2.0, box.y + box.height / 2.0)
+}
+
+pub fn scrolled(tab: BrowserTab) -> F64 { -tab.bounding_box(css("html")).y }
+
+pub fn Hand.put_down(self, tab: BrowserTab, place: (F64, F64)) {
+  (x, y) = (place.0, place.1 + scrolled(tab))
+  match self {
+    :finger => tab.finger_down(css("html"), x, y)
+    :mouse => {
+      tab.point_at(css("html"), x, y)
+      tab.pointer_down()
+    }
+  }
+}
+
+pub fn Hand.lift(self, tab: BrowserTab) {
+  if self == :finger { tab.finger_up() } else { tab.pointer_up() }
+}
+
+pub fn Hand.press(self, tab: BrowserTab, place: (F64, F64)) {
+  @put_down(tab, place)
+  @lift(tab)
+}
