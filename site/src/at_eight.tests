@@ -1,7 +1,8 @@
 // For two seconds after eight o'clock brings up a report, no click or tap does anything.
-import test_tabs { BrowserTab, css, wait }
+import random
+import test_tabs { BrowserTab, becomes_true, css, wait }
 import ./playing { Silence, look_at, pass_minutes, point_at_second, text_at }
-import ./pressing { Hand, begin_in, middle_of }
+import ./pressing { Hand, begin_in, middle_of, scrolled }
 import ./speaker { Loudspeaker }
 
 with test_tabs, Loudspeaker = Silence {}
@@ -53,4 +54,74 @@ test "the strip waits for two seconds after eight, and the keys don't" {
   expect text_at(tab, ".moment") == "7:59:50"
   wait(2500ms)
   look_at(tab, "7:30:00")
+}
+
+fn take_over_just_before_eight(tab: BrowserTab) {
+  tab.press("left")
+  tab.press_in("Take over with the meters", "enter")
+}
+
+fn wait_for_the_report(tab: BrowserTab) {
+  expect becomes_true(1s, () => tab.count(css(".report")) == 1)
+}
+
+// Returns the middle of each control that's in the window.
+fn controls_in_sight(tab: BrowserTab, height: Int) -> List<(F64, F64)> {
+  tab.bounding_boxes(css("button, .scrubber"))
+    .map(it => (it.x + it.width / 2.0, it.y + it.height / 2.0))
+    .filter(((_, y)) => 0.0 < y < F64(height))
+}
+
+// An hour takes seconds to play, so each round is a short practice, in a window that's drawn
+// afresh.
+test "no press that falls in the wait changes anything, wherever it is and whatever the window" {
+  set_time_limit(240s)
+  hand = each(Hand.finger, Hand.mouse)
+  var dice = random.new(Int(hand))
+  tab = begin_in(1280, 800, hand)
+  pass_minutes(60)
+  for round in 0..8 {
+    (width, height) =
+      (320 + dice.below(if round % 2 == 0 { 130 } else { 1600 }), 550 + dice.below(500))
+    tab.resize(width, height)
+    take_over_just_before_eight(tab)
+    wait_for_the_report(tab)
+    report = tab.screen()
+    late = Duration.from_ms([0, 1999].get(round) else dice.below(2000))
+    wait(late)
+    for scroll in [-2000.0, 500.0] {
+      tab.scroll_by(css("html"), 0.0, scroll)
+      for place in controls_in_sight(tab, height) {
+        hand.press(tab, place)
+        expect tab.screen() == report and tab.is_focused(css(".report h2"))
+      }
+    }
+
+    if width < 450 { expect scrolled(tab) > 0.0 }
+
+    // All those presses have made the wait no longer.
+    wait(2s - late)
+    tab.scroll_by(css("html"), 0.0, -2000.0)
+    hand.press(tab, middle_of(tab, if round % 2 == 0 { "Mute" } else { "Unmute" }))
+    expect tab.screen() != report
+  }
+}
+
+test "a press that begins before the wait is over does nothing, however late it ends" {
+  set_time_limit(240s)
+  hand = each(Hand.finger, Hand.mouse)
+  tab = begin_in(1280, 800, hand)
+  pass_minutes(60)
+  for (begins_before_eight, held) in [(true, 0s), (true, 3s), (false, 3s)] {
+    take_over_just_before_eight(tab)
+
+    // Mute is in the same place on both screens.
+    if begins_before_eight { hand.put_down(tab, middle_of(tab, "Mute")) }
+    wait_for_the_report(tab)
+    report = tab.screen()
+    if not begins_before_eight { hand.put_down(tab, middle_of(tab, css(".plot"))) }
+    wait(held)
+    hand.lift(tab)
+    expect tab.screen() == report
+  }
 }
