@@ -32,6 +32,14 @@ The evening ends with its pitch trace, the town clock's error and the stars that
 - **Listening** (L) plays on from the moment, or from seven if it's eight. It stops at eight, or on leaving the tab. Breakers and the bell sound only as time runs through them.
 - **Taking over,** at any moment before eight, starts a practice from the island as it was then, and drops the later moves. A practice has a report of its own, with the real evening's pitch faintly behind, and can be taken over in turn. Giving one up returns to the report and the moment that it began from. It's never "All by ear", and never changes the logbook or the real evening's report.
 
+## Stray clicks and taps
+
+The page can't know what a finger meant, so it goes by when and where a press falls. A later press counts, meant or not.
+
+- **For two seconds after eight o'clock brings up a report,** real or practice, no click or tap does anything. That includes one that began earlier, however long it's held.
+
+The wait doesn't hold up the keys or scrolling, and an ignored press doesn't lengthen it.
+
 ## The rules that it keeps
 
 These are proved, for every second of every evening, whatever moves the player makes. A move is setting the gate, switching the diesel or the heaters, or putting a street back. The main claims are in [grid.stet](site/src/rules/grid.stet).

@@ -2,7 +2,7 @@
 // Plays an evening with far more moves than a hand could make, and then drags through its report.
 // Each moment's pictures have to be the very ones that were drawn in play, and to come promptly.
 import { withSite } from "./support/chromium.mjs"
-import { click, holdTheIsland, placeOf } from "./support/playing.mjs"
+import { click, holdTheIsland, placeOf, waitOutTheReport } from "./support/playing.mjs"
 
 const movesPerFrame = 30
 
@@ -63,6 +63,7 @@ await withSite(process.env.SITE, async open => {
   await click(page, "Play with the meters")
   const putBack = await page.run(playBusily, movesPerFrame)
   if (putBack === 0) throw new Error("No street was put back")
+  await waitOutTheReport()
   await page.run(timeTheDrag)
   await page.mouse("mousePressed", await placeOf(page, 1800))
   for (let step = 360; step >= 0; step -= 2) {

@@ -4,7 +4,7 @@
 import { withSite } from "./support/chromium.mjs"
 import { listen, loudestBurst, tapTheLoudspeakers } from "./support/ear.mjs"
 import {
-  click, eventually, holdTheIsland, lookAt, playToTheReport, setGate,
+  click, eventually, holdTheIsland, lookAt, playToTheReport, setGate, waitOutTheReport,
 } from "./support/playing.mjs"
 
 async function expectSound(page, what, isRight) {
@@ -73,6 +73,7 @@ const hearsABreaker = async page => await loudestBurst(page, 2210) > 0.03
 async function hearTheEveningAgain(page) {
   await click(page, "Play by ear")
   await playToTheReport(page)
+  await waitOutTheReport()
   await lookAt(page, 16 * 60)
   await click(page, "Listen from here")
   await expectRehearsalAt(page, 48.13)

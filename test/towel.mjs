@@ -3,7 +3,7 @@
 // compares all of the markup, which a page test can't read, so it covers views that are added later.
 import { withSite } from "./support/chromium.mjs"
 import {
-  click, eventually, holdTheIsland, lookAt, playToTheReport, setGate,
+  click, eventually, holdTheIsland, lookAt, playToTheReport, setGate, waitOutTheReport,
 } from "./support/playing.mjs"
 
 // The two of a pair differ in one control, so the parts that show that control are left out.
@@ -78,6 +78,7 @@ async function play(open, { day = "Monday", control, moves = {}, fork = 0, takeO
   await make(page, ownMove)
   if (takeOver) {
     await playToTheReport(page)
+    await waitOutTheReport()
     await lookAt(page, takeOver * 60)
     await click(page, "Take over by ear")
     await page.run(() => passFrames(0))

@@ -1,5 +1,5 @@
 import test_tabs { BrowserTab, css }
-import ./playing { Silence, begin_monday, open_the_page, pass_minutes, text_at }
+import ./playing { Silence, begin_monday, open_the_page, pass_minutes, play_to_the_report, text_at }
 import ./sound/scene { Scene }
 
 with test_tabs, Loudspeaker = Silence {}
@@ -126,11 +126,11 @@ test "a practice fits each layout, and at 1280 by 800 its report's pictures and 
   tab.click("Play by ear")
   pass_minutes(18)
   tab.press("d")
-  pass_minutes(42)
+  play_to_the_report(42)
   playing.look_at(tab, "7:59:00")
   tab.click("Take over by ear")
   expect widths_that_spill(tab) == []
-  pass_minutes(1)
+  play_to_the_report(1)
   tab.resize(1280, 800)
   playing.look_at(tab, "7:20:00")
   expect playing.figure(tab, "Diesel") == "0 kW Warming up, 2 min to go"

@@ -1,6 +1,7 @@
 // The page's state: which screen is up, the evening that's being played, and the moment that's
 // shown.
 import storage
+import ./presses
 import ./rules/evenings { Evening }
 import ./rules/grid { Order }
 import ./rules/logbook { Logbook }
@@ -109,6 +110,7 @@ fn keep_time(is_over: fn() -> Bool, tick: fn()) {
 fn finish() {
   @moment = evenings.seconds_long
   show_the_report()
+  presses.wait_at_eight()
   latest = @session.result() else return
   evening = @island.evening
   @saved.change(it => it.enter(evening, latest))

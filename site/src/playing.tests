@@ -32,12 +32,18 @@ pub fn begin_monday_by_ear() -> BrowserTab {
 
 pub fn pass_minutes(minutes: Int) { wait(3s * minutes) }
 
+// A report takes no click or tap for its first two seconds.
+pub fn play_to_the_report(minutes: Int) {
+  pass_minutes(minutes)
+  wait(2s)
+}
+
 pub fn text_at(tab: BrowserTab, selector: Str) -> Text { tab.texts(css(selector)).join(" | ") }
 
 // Returns the report of a Monday that was played by ear, with no control touched.
 pub fn idle_report() -> BrowserTab {
   tab = begin_monday_by_ear()
-  pass_minutes(60)
+  play_to_the_report(60)
   tab
 }
 
@@ -49,7 +55,7 @@ pub fn diesel_report() -> BrowserTab {
   tab.press("d")
   pass_minutes(1)
   tab.press("h")
-  pass_minutes(49)
+  play_to_the_report(49)
   tab
 }
 
@@ -94,5 +100,5 @@ pub fn keep_monday_for_two_stars(tab: BrowserTab) {
     now = minute
   }
 
-  pass_minutes(60 - now)
+  play_to_the_report(60 - now)
 }

@@ -1,6 +1,7 @@
 import test_tabs { BrowserTab, css, wait }
 import ./playing {
-  Silence, diesel_report, figure, idle_findings, idle_report, look_at, pass_minutes, text_at,
+  Silence, diesel_report, figure, idle_findings, idle_report, look_at, pass_minutes,
+  play_to_the_report, text_at,
 }
 import ./sound/scene { Scene }
 import ./speaker { Loudspeaker }
@@ -46,7 +47,7 @@ test "a practice can be taken over again, before or after its start, and leaves 
   (real, logbook) = (line(tab, ".trace"), tab.stored(:unsent, "logbook"))
   take_over_at(tab, "7:38:00")
   tab.type("Water gate", "72")
-  pass_minutes(22)
+  play_to_the_report(22)
   better =
     "★☆☆ | Practice | The town clock is 2.94 s fast | In tune for 21% of the hour | 5 power cuts"
   expect verdict(tab) == better and text_at(tab, ".faint-line") == "The real evening"
@@ -62,7 +63,7 @@ test "a practice can be taken over again, before or after its start, and leaves 
   expect figure(tab, "Gate setting") == "72%"
 
   take_over_at(tab, "7:45:00")
-  pass_minutes(15)
+  play_to_the_report(15)
   expect verdict(tab) == better and line(tab, ".faint-trace") == real
   take_over_at(tab, "7:30:00")
   pass_minutes(30)
@@ -77,7 +78,7 @@ test "going back to the real evening forgets the practice, whose star never ente
   (time, gate) = each(("7:38:00", "72"), ("7:00:00", "61"))
   take_over_at(tab, time)
   tab.type("Water gate", gate)
-  pass_minutes(60)
+  play_to_the_report(60)
   expect text_at(tab, ".report .stars") == "★☆☆"
   look_at(tab, "7:40:00")
   tab.press("l")
@@ -105,7 +106,7 @@ test "a practice has the diesel and the heaters as they were, and drops that sec
     ("7:12:00", "222.90 s fast"), ("7:11:00", "207.18 s fast"), ("7:10:00", "67.56 s slow"),
   ] {
     take_over_at(tab, time)
-    pass_minutes(50)
+    play_to_the_report(50)
     expect tab.is_visible("The town clock is {error}") and figure(tab, "Town clock") == error
     tab.click("Back to the real evening")
   }
@@ -134,7 +135,7 @@ test "a practice that's given up leaves nothing behind, and the next evening is 
   tab.click("Play with the meters")
   tab.type("Water gate", "61")
   expect text_at(tab, ".when") == "Monday, 7:00"
-  pass_minutes(60)
+  play_to_the_report(60)
   expect verdict(tab).starts_with("★☆☆ | The town clock is 1.38 s slow")
   tab.click("On to Wednesday")
   expect text_at(tab, ".best .stars") == "★☆☆"
@@ -154,7 +155,7 @@ test "taking over while listening starts at the second that was reached" {
 
   // A practice's report leads on to the next evening, as the real one's does.
   tab.click("Take over by ear")
-  pass_minutes(1)
+  play_to_the_report(1)
   tab.click("On to Wednesday")
   tab.click("Play by ear")
   tab.press("p")
@@ -166,10 +167,10 @@ test "a practice's paper reaches far enough to hold a real evening that was wild
   tab = playing.begin_monday()
   pass_minutes(50)
   tab.type("Water gate", "100")
-  pass_minutes(10)
+  play_to_the_report(10)
   (wild, real) = (tab.attribute(css(".plot svg"), "viewBox"), line(tab, ".trace"))
   take_over_at(tab, "7:50:00")
-  pass_minutes(10)
+  play_to_the_report(10)
   expect tab.is_visible("Highest: 52.72 Hz, 92 cents sharp") and wild == "0 -11000 3600 22000"
   expect tab.attribute(css(".plot svg"), "viewBox") == wild and line(tab, ".faint-trace") == real
 

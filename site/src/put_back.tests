@@ -1,6 +1,7 @@
 import test_tabs { BrowserTab, css, wait }
 import ./playing {
-  Silence, begin_monday, begin_monday_by_ear, figure, idle_findings, look_at, pass_minutes, text_at,
+  Silence, begin_monday, begin_monday_by_ear, figure, idle_findings, look_at, pass_minutes,
+  play_to_the_report, text_at,
 }
 import ./speaker { Loudspeaker }
 
@@ -90,7 +91,7 @@ fn report_of_two_put_back() -> BrowserTab {
   pass_seconds(30)
   tab.press("3")
   for dark in [1, 0] { expect_dark_after(tab, 60, dark) }
-  pass_minutes(12)
+  play_to_the_report(12)
   tab
 }
 
@@ -122,7 +123,7 @@ test "looking back and taking over treat putting a street back as any other move
     look_at(tab, time)
     tab.click("Take over with the meters")
     if puts_back { tab.press("4") }
-    pass_minutes(14)
+    play_to_the_report(14)
     expect tab.is_visible("The town clock is {error} s slow")
     tab.click("Back to the real evening")
   }

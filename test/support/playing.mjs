@@ -34,6 +34,9 @@ export async function playToTheReport(page) {
   await page.run(() => { window.isRushing = false })
 }
 
+// A report takes no click for its first two seconds.
+export const waitOutTheReport = () => sleep(2100)
+
 // Returns where a second is on the report's strip, which it brings into view.
 export function placeOf(page, second) {
   return page.run(share => {

@@ -1,5 +1,7 @@
 import test_tabs { BrowserTab, css, open_tab, wait }
-import ../playing { Silence, begin_monday, begin_monday_by_ear, pass_minutes, text_at }
+import ../playing {
+  Silence, begin_monday, begin_monday_by_ear, pass_minutes, play_to_the_report, text_at,
+}
 import ../speaker { Loudspeaker }
 
 with test_tabs, Loudspeaker = Silence {}
@@ -94,7 +96,7 @@ test "the last reading is at 7:50, and the next evening starts afresh" {
   tab = begin_monday_by_ear()
   pass_minutes(59)
   expect caption(tab) == "At 7:50 the town clock was 56.54 s slow"
-  pass_minutes(1)
+  play_to_the_report(1)
   expect caption(tab) == "The town clock is 67.56 s slow" and tab.is_visible("All by ear")
   tab.click("Play Monday again")
   expect caption(tab) == "The town clock is dead right"

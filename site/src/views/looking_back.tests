@@ -1,5 +1,7 @@
 import test_tabs { css }
-import ../playing { Silence, diesel_report, figure, idle_report, look_at, pass_minutes, text_at }
+import ../playing {
+  Silence, diesel_report, figure, idle_report, look_at, pass_minutes, play_to_the_report, text_at,
+}
 import ../speaker { Loudspeaker }
 
 with test_tabs, Loudspeaker = Silence {}
@@ -60,7 +62,7 @@ test "the gate's figure is where it was set, and the supply is how far it had go
   tab = playing.begin_monday()
   pass_minutes(59)
   tab.type("Water gate", "100")
-  pass_minutes(1)
+  play_to_the_report(1)
   look_at(tab, "7:59:20")
   expect figure(tab, "Gate setting") == "100%" and figure(tab, "Supply") == "66 kW"
 }

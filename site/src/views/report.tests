@@ -1,6 +1,7 @@
 import test_tabs { css }
 import ../playing {
-  Silence, begin_monday, begin_monday_by_ear, open_the_page, pass_minutes, text_at,
+  Silence, begin_monday, begin_monday_by_ear, open_the_page, pass_minutes, play_to_the_report,
+  text_at,
 }
 import ../speaker { Loudspeaker }
 
@@ -11,7 +12,7 @@ with test_tabs, Loudspeaker = Silence {}
 test "an evening with nobody at the controls" {
   set_time_limit(120s)
   tab = begin_monday()
-  pass_minutes(60)
+  play_to_the_report(60)
   expect text_at(tab, "time, .report h2") == "8:00 | The pianist would like a word."
   expect text_at(tab, ".finding h3")
     == "The town clock is 67.56 s slow | In tune for 25% of the hour | 7 power cuts"
