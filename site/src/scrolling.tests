@@ -1,7 +1,8 @@
 // A finger that goes up or down scrolls the page, and moves nothing that it happened to land on.
+import random
 import test_tabs { BrowserTab, css, wait }
-import ./playing { Silence, pass_minutes, text_at }
-import ./pressing { begin_in, scrolled }
+import ./playing { Silence, pass_minutes, play_to_the_report, text_at }
+import ./pressing { Hand, begin_in, scrolled }
 import ./speaker { Loudspeaker }
 
 with test_tabs, Loudspeaker = Silence {}
@@ -33,4 +34,69 @@ test "a swipe up from the gate's slider scrolls, and a tap or a sideways drag se
   expect gate(tab) == 0
   tab.finger_up()
   expect gate(tab) == 0 and scrolled(tab) == before
+}
+
+// Swipes up or down from each control in turn. A real finger trembles first, and then slants.
+fn swipe_from_each(tab: BrowserTab, controls: [Str], seed: Int) {
+  var dice = random.new(seed)
+  tab.resize(320 + dice.below(380), 400 + dice.below(150))
+  page = tab.screen()
+  for control in controls {
+    target = css(control)
+    tab.hover(target)
+    (box, before) = (tab.bounding_box(target), scrolled(tab))
+    (x, y) = (box.width * (0.1 + 0.8 * dice.float()), box.height / 2.0)
+    down = if before > 0.0 and (seed % 2 == 0 or box.y < 100.0) { 80.0 } else { -80.0 }
+    tab.finger_down(target, x, y)
+    expect tab.screen() == page
+    for (dx, dy) in [(dice.float() * 20.0 - 10.0, 0.0), (dice.float() * 80.0 - 40.0, down)] {
+      tab.finger_move(target, x + dx, y + dy)
+      expect tab.screen() == page
+    }
+
+    tab.finger_up()
+    expect tab.screen() == page and scrolled(tab) != before
+  }
+}
+
+test "a swipe up or down scrolls, and at no point changes anything, whatever it starts on" {
+  set_time_limit(240s)
+  tab = begin_in(390, 664, :finger)
+  for seed in 0..10 {
+    swipe_from_each(tab, [slider, ".winch button:last-child", ".diesel .lever", ".plot"], seed)
+  }
+
+  play_to_the_report(60)
+  for seed in 0..10 { swipe_from_each(tab, [".scrubber", ".listen"], seed) }
+}
+
+test "a finger's sideways drag sets the gate just where the mouse would" {
+  set_time_limit(120s)
+  width = each(320, 1280)
+  tab = begin_in(width, 800, :finger)
+  box = tab.bounding_box(css(slider))
+  var dice = random.new(0)
+  for round in 0..12 {
+    from = box.width * (0.1 + 0.8 * dice.float())
+
+    // A short drag is for fine tuning, and a long one may go past either end.
+    far = if round < 2 { 17.0 } else { F64(20 + dice.below(150)) }
+    to = (from + (if round % 2 == 0 { far } else { -far })).clamp(-box.x, F64(width - 1) - box.x)
+    var settings = List<Int>()
+    for hand in Hand.all {
+      tab.type("Water gate", "56")
+      hand.put_down(tab, (box.x + from, box.y + 20.0))
+      if hand == :finger {
+        tab.finger_move(css(slider), to, 25.0)
+      } else {
+        tab.point_at(css(slider), to, 25.0)
+      }
+
+      settings.push(gate(tab))
+      hand.lift(tab)
+      settings.push(gate(tab))
+    }
+
+    expect settings.all(it => (it - settings[3]).abs() <= 1)
+  }
 }
