@@ -109,7 +109,7 @@ It has been tried only in Chromium, and its sound has been measured but not yet 
 - Listening can stop on any second. The arrows move ten seconds from there, and a practice can start there.
 - Choosing eight o'clock while listening ends the listening, with no bell. So does going back to the real evening.
 - An arrow that's still held from play at eight o'clock doesn't move the moment, until it's pressed again.
-- A finger that goes up or down from the strip scrolls the page, and chooses no moment.
+- A finger that goes up or down from the strip or the gate's slider scrolls the page, and neither chooses a moment nor moves the gate. So a finger works them only as it lifts, or once it has gone over 15 pixels sideways. The mouse works them as soon as it's pressed.
 - The strip's supply, demand and switches are as they were through each second, after its moves. The figures are from before them.
 - A practice that reaches eight replaces the practice that it was taken over from.
 - Streets that are left come back by themselves, in the reverse order.

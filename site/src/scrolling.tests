@@ -2,7 +2,7 @@
 import random
 import test_tabs { BrowserTab, css, wait }
 import ./playing { Silence, pass_minutes, play_to_the_report, text_at }
-import ./pressing { Hand, begin_in, scrolled }
+import ./pressing { Hand, begin_in, middle_of, scrolled }
 import ./speaker { Loudspeaker }
 
 with test_tabs, Loudspeaker = Silence {}
@@ -39,23 +39,29 @@ test "a swipe up from the gate's slider scrolls, and a tap or a sideways drag se
 // Swipes up or down from each control in turn. A real finger trembles first, and then slants.
 fn swipe_from_each(tab: BrowserTab, controls: [Str], seed: Int) {
   var dice = random.new(seed)
-  tab.resize(320 + dice.below(380), 400 + dice.below(150))
+  height = 400 + dice.below(150)
+  tab.resize(320 + dice.below(380), height)
   page = tab.screen()
   for control in controls {
     target = css(control)
-    tab.hover(target)
+    tab.scroll_by(css("html"), 0.0, middle_of(tab, target).1 - F64(height) / 2.0)
     (box, before) = (tab.bounding_box(target), scrolled(tab))
     (x, y) = (box.width * (0.1 + 0.8 * dice.float()), box.height / 2.0)
-    down = if before > 0.0 and (seed % 2 == 0 or box.y < 100.0) { 80.0 } else { -80.0 }
+    is_at_the_foot = tab.bounding_box(css("html")).height - before < F64(height + 1)
+    down = if is_at_the_foot or (before > 0.0 and seed % 2 == 0) { 80.0 } else { -80.0 }
     tab.finger_down(target, x, y)
     expect tab.screen() == page
-    for (dx, dy) in [(dice.float() * 20.0 - 10.0, 0.0), (dice.float() * 80.0 - 40.0, down)] {
+    tremble = dice.float() * 20.0 - 10.0
+    for (dx, dy) in [(tremble, 0.0), (dice.float() * 80.0 - 40.0, down)] {
       tab.finger_move(target, x + dx, y + dy)
       expect tab.screen() == page
     }
 
     tab.finger_up()
-    expect tab.screen() == page and scrolled(tab) != before
+    expect tab.screen() == page
+
+    // The browser doesn't scroll for a finger whose first 15 pixels are mostly sideways.
+    if tremble.abs() <= 5.0 { expect scrolled(tab) != before }
   }
 }
 

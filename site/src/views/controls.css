@@ -21,9 +21,12 @@ input {
   min-width: 0;
   height: 2.75rem;
   cursor: grab;
-  touch-action: none;
+  touch-action: pan-y pinch-zoom;
   background: linear-gradient(90deg, var(--water) var(--opened), var(--well) 0) center / 100% 0.9rem no-repeat;
 }
+
+/* This is the part that would follow a finger from the moment it landed. See GateSlider. */
+input::-webkit-slider-container { pointer-events: none; }
 input::-webkit-slider-runnable-track { height: auto; background: none; }
 input::-moz-range-track, input::-moz-range-progress { background: none; }
 input::-webkit-slider-thumb {

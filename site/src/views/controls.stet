@@ -6,6 +6,7 @@ import ../rules/demand
 import ../rules/diesel { Diesel }
 import ../rules/grid { Grid }
 import ../rules/heaters { Heaters }
+import ./finger { Landing }
 import ./words
 
 pub view Controls() {
@@ -25,16 +26,7 @@ view WaterGate() {
       <button class="icon" aria-label="Close the gate a little" on.click={game.close_gate()}>
         <Icon name={icons.minus}/>
       </button>
-      <input
-        type="range"
-        aria-label="Water gate"
-        min="0"
-        max="100"
-        autofocus
-        style.--opened="{@hydro.gate_percent()}%"
-        value={Int(@hydro.setting)}
-        on.input={game.set_gate(value)}
-      />
+      <GateSlider/>
       <button class="icon" aria-label="Open the gate a little" on.click={game.open_gate()}>
         <Icon name={icons.plus}/>
       </button>
@@ -53,6 +45,51 @@ view WaterGate() {
       reading="{@hydro.pond_percent()}%"
     />
   </section>
+}
+
+// This is the 1.1rem of controls.css. The handle's middle stops half of it short of each end.
+const handle_pixels = 17.6
+
+// The browser sets this for the mouse, the keys and a tap. It would also set it as soon as a finger
+// landed, so the styles keep it from following fingers, and a sideways drag is followed here.
+view GateSlider() {
+  var landing: Landing? = none
+  var is_dragging = false
+
+  fn land(event: PointerEvent) {
+    @landing = if event.touch or event.pen { Landing.of(event) } else { none }
+    @is_dragging = false
+  }
+
+  fn follow(event: PointerEvent, slack: F64) {
+    from = @landing else return
+    if from.pointer != event.id { return }
+    if from.has_gone_sideways(event, slack) { @is_dragging = true }
+    if not @is_dragging { return }
+    share = (event.x - handle_pixels / 2.0) / (event.width - handle_pixels)
+    game.set_gate((share * 100.0).round().to_int_clamped())
+  }
+
+  // A finger that lifts hasn't scrolled, so any drag that's too long for a tap counts.
+  fn lift(event: PointerEvent) {
+    follow(event, finger.least_slack)
+    @landing = none
+  }
+
+  <input
+    type="range"
+    aria-label="Water gate"
+    min="0"
+    max="100"
+    autofocus
+    style.--opened="{game.island.hydro.gate_percent()}%"
+    value={Int(game.island.hydro.setting)}
+    on.input={game.set_gate(value)}
+    on.pointerdown={land(event)}
+    on.pointermove={follow(event, finger.most_slack)}
+    on.pointerup={lift(event)}
+    on.pointercancel={@landing = none}
+  />
 }
 
 view DieselPanel() {

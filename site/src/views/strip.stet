@@ -4,6 +4,7 @@ import ../rules/evenings
 import ../rules/recording { Recording }
 import ./causes { CausesKey, Power, Switches, Unannounced }
 import ./chart { Diary, Key, Paper, Pen, Plot }
+import ./finger { Landing }
 import ./words
 
 pub view Strip(played: Recording) {
@@ -35,7 +36,7 @@ pub view Strip(played: Recording) {
 }
 
 // A drag remembers what it last chose, so that a trembling hand doesn't hold up someone listening.
-data Drag { pointer: Int, from_x: F64, from_y: F64, chosen: Int? = none }
+data Drag { from: Landing, chosen: Int? = none }
 
 // This is exactly as wide as the hour.
 view Scrubber(children: view()) {
@@ -43,17 +44,18 @@ view Scrubber(children: view()) {
 
   fn press(event: PointerEvent) {
     if event.button != 0 { return }
-    @drag = Drag { pointer: event.id, from_x: event.client_x, from_y: event.client_y }
+    @drag = Drag { from: Landing.of(event) }
     follow(event, is_lifted: false)
   }
 
   fn follow(event: PointerEvent, is_lifted: Bool) {
     held = @drag else return
-    if held.pointer != event.id { return }
+    if held.from.pointer != event.id { return }
 
-    // A finger may only mean to scroll the page, until it moves along the strip or is lifted.
-    is_along = (event.client_x - held.from_x).abs() > (event.client_y - held.from_y).abs()
-    if event.touch and held.chosen is none and not is_along and not is_lifted { return }
+    // A finger may only mean to scroll the page, until it moves along the strip or ends a tap.
+    is_along = held.from.has_gone_sideways(event)
+    is_tap = is_lifted and not held.from.has_gone_up_or_down(event)
+    if event.touch and held.chosen is none and not is_along and not is_tap { return }
 
     second = nearest_moment(event.x / event.width)
     if held.chosen != second { game.look_at(second) }
