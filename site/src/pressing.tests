@@ -27,11 +27,14 @@ pub fn middle_of(tab: BrowserTab, target: Str) -> (F64, F64) {
 pub fn scrolled(tab: BrowserTab) -> F64 { -tab.bounding_box(css("html")).y }
 
 pub fn Hand.put_down(self, tab: BrowserTab, place: (F64, F64)) {
-  (x, y) = (place.0, place.1 + scrolled(tab))
+  // A dialog's backdrop covers the window.
+  topmost = css(if tab.count(css("dialog")) > 0 { "dialog" } else { "html" })
+  corner = tab.bounding_box(topmost)
+  (x, y) = (place.0 - corner.x, place.1 - corner.y)
   match self {
-    :finger => tab.finger_down(css("html"), x, y)
+    :finger => tab.finger_down(topmost, x, y)
     :mouse => {
-      tab.point_at(css("html"), x, y)
+      tab.point_at(topmost, x, y)
       tab.pointer_down()
     }
   }
