@@ -1,7 +1,8 @@
 // For a second after a click or a tap changes the screen, another within 40 pixels does nothing.
+import random
 import test_tabs { BrowserTab, css, wait }
 import ./playing { Silence, look_at, pass_minutes, play_to_the_report, text_at }
-import ./pressing { Hand, begin_in, middle_of }
+import ./pressing { Hand, begin_in, middle_of, open_in }
 import ./speaker { Loudspeaker }
 
 with test_tabs, Loudspeaker = Silence {}
@@ -70,4 +71,122 @@ test "a double press that gives up a practice, or leaves its report, keeps the p
     expect text_at(tab, ".when, .moment") == "Monday, 8:00 | 8:00:00"
     wait(1s)
   }
+}
+
+// This stands for the pause's backdrop, among the buttons' labels.
+const outside_the_sheet = "outside"
+
+// Changes the screen in a window that's drawn afresh, and then presses all around that place.
+fn change_and_fumble(tab: BrowserTab, hand: Hand, target: Str, seed: Int) {
+  var dice = random.new(seed)
+  (width, height) =
+    (320 + dice.below(if seed % 3 == 0 { 1600 } else { 130 }), 550 + dice.below(500))
+  tab.resize(width, height)
+  (x, y) = if target == outside_the_sheet {
+    (4.0, F64(dice.below(height)))
+  } else {
+    tab.hover(target)
+    box = tab.bounding_box(target)
+    (
+      box.x + box.width * (0.2 + 0.6 * dice.float()),
+      box.y + box.height * (0.2 + 0.6 * dice.float()),
+    )
+  }
+
+  before = tab.screen()
+  hand.press(tab, (x, y))
+  expect tab.screen() != before
+
+  late = Duration.from_ms(if seed % 4 == 0 { 999 } else { dice.below(1000) })
+  wait(late)
+  after = tab.screen()
+  for (dx, dy) in [(0.0, 0.0), (39.5, 0.0), (-39.5, 0.0), (0.0, 39.5), (0.0, -39.5), (28.0, 28.0)] {
+    if not (0.0 <= x + dx < F64(width) and 0.0 <= y + dy < F64(height)) { continue }
+    hand.press(tab, (x + dx, y + dy))
+    expect tab.screen() == after
+  }
+
+  wait(1s - late)
+}
+
+test "no press near one that changed the screen changes anything for a second, whatever the window" {
+  set_time_limit(240s)
+  (hand, way_on) = each((Hand.finger, "Play Monday again"), (Hand.mouse, "On to Wednesday"))
+  tab = open_in(1280, 800, hand)
+  var seed = 100 * Int(hand)
+  for _ in 0..2 {
+    for target in [
+      "Play with the meters", "Pause", "Carry on", "Pause", outside_the_sheet, "Pause",
+      "Give up this evening", "Play by ear", "Pause", "Give up this evening",
+    ] {
+      seed += 1
+      change_and_fumble(tab, hand, target, seed)
+    }
+  }
+
+  tab.click("Play with the meters")
+  play_to_the_report(60)
+  for take_over in ["Take over with the meters", "Take over by ear"] {
+    for _ in 0..12 { tab.press("left") }
+    for target in [take_over, "Pause", "Give up this practice", take_over] {
+      seed += 1
+      change_and_fumble(tab, hand, target, seed)
+    }
+
+    play_to_the_report(2)
+    change_and_fumble(tab, hand, "Back to the real evening", seed)
+  }
+
+  change_and_fumble(tab, hand, way_on, seed)
+}
+
+// Any press outside the pause's sheet closes it, so that shows whether one counted.
+test "a press counts just when it's over 40 pixels away, or begins a second or more later" {
+  set_time_limit(120s)
+  hand = each(Hand.finger, Hand.mouse)
+  tab = begin_in(1280, 800, hand)
+  box = tab.bounding_box("Pause")
+  (x, y) = (box.x.round() + 10.0, box.y.round() + 10.0)
+  for (dx, dy, late, counts) in [
+    (0.0, 0.0, 0ms, false), (0.0, 40.0, 200ms, false), (0.0, 41.0, 0ms, true),
+    (-24.0, 32.0, 999ms, false), (-30.0, 30.0, 200ms, true), (0.0, 0.0, 1s, true),
+  ] {
+    hand.press(tab, (x, y))
+    wait(late)
+    hand.put_down(tab, (x + dx, y + dy))
+    if not counts { wait(1s) }
+    hand.lift(tab)
+    expect tab.is_visible("Carry on") != counts
+    if not counts { tab.press("p") }
+    wait(1s)
+  }
+}
+
+test "each change has its own wait, which neither an ignored press nor a later change alters" {
+  set_time_limit(120s)
+  tab = begin_in(1280, 800, :finger)
+  pause = middle_of(tab, "Pause")
+  Hand.finger.press(tab, pause)
+  wait(200ms)
+  tab.tap("Carry on")
+  wait(700ms)
+  Hand.finger.press(tab, pause)
+  expect not tab.is_visible("Carry on")
+  wait(100ms)
+  Hand.finger.press(tab, pause)
+  expect tab.is_visible("Carry on")
+}
+
+test "the keys are never held up, and a screen that one changes starts no wait" {
+  set_time_limit(120s)
+  tab = begin_in(1280, 800, :mouse)
+  press_twice(tab, :mouse, middle_of(tab, "Pause"), 200ms)
+  tab.press("enter")
+  tab.press("right")
+  expect tab.value("Water gate") == "58"
+
+  tab.click("Open the gate a little")
+  for key in ["p", "p"] { tab.press(key) }
+  tab.click("Open the gate a little")
+  expect tab.value("Water gate") == "62"
 }
