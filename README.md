@@ -36,9 +36,10 @@ The evening ends with its pitch trace, the town clock's error and the stars that
 
 The page can't know what a finger meant, so it goes by when and where a press falls. A later press counts, meant or not.
 
-- **For two seconds after eight o'clock brings up a report,** real or practice, no click or tap does anything. That includes one that began earlier, however long it's held.
+- **For two seconds after eight o'clock brings up a report,** real or practice, no click or tap does anything. That includes one that began earlier.
+- **For one second after a click or a tap changes the screen,** another within 40 pixels of it does nothing. The screens are the welcome, play, the pause's sheet, a practice's report and the real evening's. A press elsewhere works at once, and a change that's made by a key starts no wait.
 
-The wait doesn't hold up the keys or scrolling, and an ignored press doesn't lengthen it.
+Neither wait holds up the keys, scrolling or the island's time, and an ignored press doesn't lengthen it. A press that begins in a wait does nothing, even if it ends afterward. Quick taps on a screen that hasn't changed all count.
 
 ## The rules that it keeps
 

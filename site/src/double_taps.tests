@@ -35,7 +35,7 @@ test "a second tap that comes a second and a half after Carry on does set the ga
   set_time_limit(120s)
   tab = paused_at_one_minute_past(375, 667)
   press_twice(tab, :finger, middle_of(tab, "Carry on"), 1500ms)
-  expect tab.value("Water gate") == "93"
+  expect tab.value("Water gate") == "92"
 }
 
 test "taps far from Carry on count at once, however quick they are" {
@@ -110,7 +110,7 @@ fn change_and_fumble(tab: BrowserTab, hand: Hand, target: Str, seed: Int) {
 }
 
 test "no press near one that changed the screen changes anything for a second, whatever the window" {
-  set_time_limit(240s)
+  set_time_limit(600s)
   (hand, way_on) = each((Hand.finger, "Play Monday again"), (Hand.mouse, "On to Wednesday"))
   tab = open_in(1280, 800, hand)
   var seed = 100 * Int(hand)

@@ -39,6 +39,13 @@ pub var is_covered = false
 live earlier = storage.slot("logbook", Logbook {})
 pub live saved = storage.slot("logbook", @earlier.value, area: :unsent)
 
+// A practice's report is another screen than the real evening's.
+task note_each_screen {
+  restart on @phase, @session.is_practice()
+
+  presses.note_a_new_screen()
+}
+
 pub fn choose(evening: Evening) {
   stop_listening()
   @session = Session(evening, is_by_ear: false)

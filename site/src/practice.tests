@@ -101,6 +101,7 @@ test "a practice has the diesel and the heaters as they were, and drops that sec
   expect text_at(tab, ".heaters .state, .heaters .reading") == "Off, and cooling | 7 min"
   tab.press("p")
   tab.click("Give up this practice")
+  wait(1s)
 
   for (time, error) in [
     ("7:12:00", "222.90 s fast"), ("7:11:00", "207.18 s fast"), ("7:10:00", "67.56 s slow"),

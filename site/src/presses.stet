@@ -5,10 +5,19 @@ import ./rules/waits { Press, Waits }
 var waiting = Waits()
 var under_way: Press? = none
 
+// This is how the latest press ended, unless a key has gone down since.
+var lifted: Press? = none
+
 pub fn wait_at_eight() { @waiting.begin_at_eight(Clock.monotonic()) }
+
+pub fn note_a_new_screen() {
+  if @lifted is some(press) { @waiting.begin_after(press) }
+}
 
 task stop_stray_presses {
   window.on_pointerdown(event => begin(event), capture: true)
+  window.on_pointerup(event => { @lifted = press_of(event) }, capture: true)
+  window.on_keydown(event => if not event.repeat { @lifted = none }, capture: true)
 
   // A tap has its mousedown as it ends, and the browser would move the focus or a slider then.
   window.on_mousedown(event => stop_if_stray(event), capture: true)
@@ -18,8 +27,12 @@ task stop_stray_presses {
   await until false
 }
 
+fn press_of(event: MouseEvent) -> Press {
+  Press { x: event.client_x, y: event.client_y, time: Clock.monotonic() }
+}
+
 fn begin(event: MouseEvent) {
-  @under_way = Press { time: Clock.monotonic() }
+  @under_way = press_of(event)
   stop_if_stray(event)
 }
 
