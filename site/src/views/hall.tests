@@ -1,4 +1,4 @@
-import test_tabs { css }
+import test_tabs { BrowserTab, css }
 import ../playing { Silence, begin_monday, begin_monday_by_ear, pass_minutes, text_at }
 import ../speaker { Loudspeaker }
 
@@ -64,4 +64,28 @@ test "at eight o'clock the blackboard follows the mains, though the rehearsal is
 
   tab.press("left")
   expect tab.attribute(css(".sung"), "transform") == "translate(0 {place_before})"
+}
+
+// Returns the blackboard's words, and where the choir is on it.
+fn blackboard(tab: BrowserTab) -> Text {
+  place = if tab.count(css(".sung")) > 0 { tab.attribute(css(".sung"), "transform") } else { none }
+  "{text_at(tab, ".blackboard text")} | {place else "nowhere"}"
+}
+
+test "during a pause the choir stays where it was on the blackboard, or stays unknown" {
+  set_time_limit(120s)
+  is_by_ear = each(false, true)
+  (gate, minutes, mains, place) = each(("100", 10, "60.00 Hz", -25), ("56", 30, "48.15 Hz", 16))
+  tab = if is_by_ear { begin_monday_by_ear() } else { begin_monday() }
+  tab.type("Water gate", gate)
+  pass_minutes(minutes)
+  shown = if is_by_ear {
+    "piano | choir? | nowhere"
+  } else {
+    "piano | choir | translate(0 {place})"
+  }
+
+  expect blackboard(tab) == shown
+  tab.click("Pause")
+  expect blackboard(tab) == shown and text_at(tab, ".figure") == if is_by_ear { "" } else { mains }
 }
