@@ -1,3 +1,4 @@
+import random
 import test_tabs { BrowserTab, css }
 import ../playing { Silence, begin_monday, begin_monday_by_ear, pass_minutes, text_at }
 import ../speaker { Loudspeaker }
@@ -88,4 +89,35 @@ test "during a pause the choir stays where it was on the blackboard, or stays un
   expect blackboard(tab) == shown
   tab.click("Pause")
   expect blackboard(tab) == shown and text_at(tab, ".figure") == if is_by_ear { "" } else { mains }
+}
+
+test "no pause changes the blackboard, at any minute of an evening or of a practice" {
+  set_time_limit(240s)
+  var dice = random.new(0), shown = Set<Text>(), was_dark = false
+  tab = begin_monday()
+  for minute in 0..75 {
+    if minute == 60 {
+      for _ in 0..90 { tab.press("left") }
+      tab.press_in("Take over with the meters", "enter")
+    }
+
+    // The gate is shut for a while, so that the hall goes dark.
+    tab.type("Water gate", if 20 <= minute < 28 { "0" } else { "{45 + dice.below(40)}" })
+    if dice.below(4) == 0 { tab.press("t") }
+    before = blackboard(tab)
+    if dice.below(2) == 0 {
+      tab.press("p")
+    } else {
+      tab.hide()
+      tab.show()
+    }
+
+    expect tab.is_visible("Carry on") and blackboard(tab) == before
+    shown.add(before)
+    if tab.count(css(".hall.unlit")) > 0 { was_dark = true }
+    tab.press("p")
+    pass_minutes(1)
+  }
+
+  expect was_dark and shown.size > 10
 }
