@@ -106,7 +106,7 @@ It has been tried only in Chromium, and its sound has been measured but not yet 
 - A gap of over a quarter of a second between frames is a stall, and the island moves on by only that quarter.
 - **A street can't be put back out of turn.** The ticket for "Put back" names no order, but no street may be dark while one before it is lit. So with four streets dark, only 4 works, and then 3. The other dark streets' buttons are greyed until their turn, and their keys do nothing.
 - A button looks the same on either side of 49.5 Hz, or it would be a meter that the towel doesn't cover. A held key tries only once. In a wide window, the button stands where the notice would say "off".
-- At 8:00:00 the rehearsal is over, so the singers and the pianist are at ease. The blackboard still follows the mains.
+- At 8:00:00 the rehearsal is over, so the singers and the pianist are at ease. The blackboard still follows the mains. During a pause they rest too, and the blackboard shows just what it did before.
 - Listening can stop on any second. The arrows move ten seconds from there, and a practice can start there.
 - Choosing eight o'clock while listening ends the listening, with no bell. So does going back to the real evening.
 - An arrow that's still held from play at eight o'clock doesn't move the moment, until it's pressed again.

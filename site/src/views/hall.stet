@@ -1,4 +1,4 @@
-// The rehearsal. It's drawn from the same Scene as the sound, so the two can't disagree.
+// The rehearsal. The singers are drawn from the same Scene as the sound, so the two can't disagree.
 import ../game
 import ../rules/mains
 import ../rules/verdict { Tuning }
@@ -18,8 +18,9 @@ pub view Hall() {
   // Someone who's playing by ear can see that the choir is unhappy, but not which way it has gone.
   live cents = if game.is_covered { 0 } else { shown_cents(@frequency) }
 
-  // At eight o'clock the scene has no pitch, as nobody is singing, but the mains still have one.
-  live chalked = if @seen.is_over { shown_cents(game.island.frequency) } else { @cents }
+  // The mains have a pitch even when nobody is singing. Only the welcome's samples stand in for it.
+  live chalked =
+    shown_cents(if game.phase == :welcome { @frequency } else { game.island.frequency })
 
   <figure class="hall" class.unlit={@is_dark}>
     <svg
