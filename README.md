@@ -41,6 +41,13 @@ The page can't know what a finger meant, so it goes by when and where a press fa
 
 Neither wait holds up the keys, scrolling or the island's time, and an ignored press doesn't lengthen it. A press that begins in a wait does nothing, even if it ends afterward. Quick taps on a screen that hasn't changed all count.
 
+## Limits
+
+- One finger works at a time.
+- High contrast isn't supported.
+- The letter keys need a Latin layout.
+- The meter rounds, so it can read 49.50 Hz while "Put back" is still refused.
+
 ## The rules that it keeps
 
 These are proved, for every second of every evening, whatever moves the player makes. A move is setting the gate, switching the diesel or the heaters, or putting a street back. The main claims are in [grid.stet](site/src/rules/grid.stet).
@@ -74,6 +81,11 @@ And these are proved of the sound, the towel and the stars.
 - **Entering a result in the logbook never loses a star,** and keeps at least those just won, under their own evening. Which of two results with equal stars it keeps is only tested.
 - **No move costs "All by ear".** That it's given just when the towel was never lifted is only tested.
 
+These are proved of the two waits, in [waits.stet](site/src/rules/waits.stet).
+
+- **The wait at eight covers every press that begins before two seconds are up,** wherever it is, and no later one.
+- **The wait after a change covers the presses that begin near it within a second,** and no others, and cuts no other wait short. That "near" is 40 pixels is only tested, as are starting each wait and stopping the presses that it covers.
+
 **The proofs are about the rules, and not the page around them.** It's only tested that each key and button does its own job and no other, that the page draws and sounds the right figures for the right moment, and that it saves the real evening's result and nothing else. A logbook that's damaged in the browser's storage starts again from empty.
 
 The proofs take the tables as given: the posted figures, each lamp's and appliance's watts, and each evening's loads, pond and fuel. They don't rule out an error that stops the page's other work, such as looking back or making the sound. That the page runs no second after eight o'clock, that it takes over only before then, and that a saved result is in range, are checked as it runs.
@@ -86,11 +98,14 @@ The rest is only tested:
 - **Looking back.** [test/drag.mjs](test/drag.mjs) plays an evening of over 20,000 moves, with streets put back, and drags through its report. At every twenty seconds the pictures' markup is what it was in play, and comes promptly.
 - **The pace.** The page runs twenty of the grid's seconds in each real one, at 4 to 144 frames a second, and doesn't charge for a stall.
 - **Putting back, on the page.** The buttons and keys reach the right street, and only during play. It strikes no breaker. Nothing shifts as a button appears, and on a phone each is at least 44 pixels each way. On all three evenings, a busy hour with nothing put back ends as it did before there were buttons.
+- **Stray presses,** by finger and by mouse, in windows of drawn sizes. In the wait at eight, a press on any of a report's controls changes nothing. Nor does one near any press that has just changed the screen.
+- **Scrolling.** A swipe up or down from the gate's slider, a button or the strip changes nothing at any point, even if the finger trembles first. A sideways drag sets the gate within one of where the mouse would.
+- **The blackboard** is the same during a pause as just before it, at every minute of a drawn evening and of a practice.
 - The figures in the tables, and how far a surplus moves the frequency.
 - Counting the stars, that all three can be won on each evening, and saving a result, even from two tabs or [just before a crash](test/crash.mjs).
 - The controls, the keys, and the figures and drawings on the page.
 
-It has been tried only in Chromium, and its sound has been measured but not yet judged by a listener.
+It has been tried only in Chromium, with emulated touch. The style that keeps the gate's slider from following a scrolling finger is one that Firefox doesn't have. Its sound has been measured but not yet judged by a listener.
 
 ## Where the brief was silent
 
@@ -104,7 +119,7 @@ It has been tried only in Chromium, and its sound has been measured but not yet 
 - Under the towel, the clock is read every ten minutes from 7:00 to 7:50, as in "At 7:10 the town clock was 7.30 s slow". The reading is the same whether or not the towel was down at the mark, and during a pause. The running figure shows at all other times.
 - A street that's cut off on the stroke of eight counts as a cut.
 - A gap of over a quarter of a second between frames is a stall, and the island moves on by only that quarter.
-- **A street can't be put back out of turn.** The ticket for "Put back" names no order, but no street may be dark while one before it is lit. So with four streets dark, only 4 works, and then 3. The other dark streets' buttons are greyed until their turn, and their keys do nothing.
+- **A street can't be put back out of turn.** The posted order outranks the button, and no street may be dark while one before it is lit. So with four streets dark, only 4 works, and then 3. The other dark streets' buttons are greyed until their turn, and their keys do nothing.
 - A button looks the same on either side of 49.5 Hz, or it would be a meter that the towel doesn't cover. A held key tries only once. In a wide window, the button stands where the notice would say "off".
 - At 8:00:00 the rehearsal is over, so the singers and the pianist are at ease. The blackboard still follows the mains. During a pause they rest too, and the blackboard shows just what it did before.
 - Listening can stop on any second. The arrows move ten seconds from there, and a practice can start there.
@@ -120,6 +135,6 @@ It has been tried only in Chromium, and its sound has been measured but not yet 
 
 ## The code
 
-In site/src, rules/ has the grid, sound/ has the synthesizer, and views/ has what's drawn. The first two have no vars or views. game.stet has the state, and speaker.stet and web_audio.stet carry it to the audio thread. test/ has the scripts that play the built site.
+In site/src, rules/ has the grid, sound/ has the synthesizer, and views/ has what's drawn. The first two have no vars or views. game.stet has the state, and speaker.stet and web_audio.stet carry it to the audio thread. presses.stet stops stray clicks and taps before they reach a view. test/ has the scripts that play the built site.
 
-The page uses Stet's look, icons, dialog and shortcuts. It leaves out data_table, because the posted order and the log of cuts are short lists whose order is their meaning. It leaves out toasts, which would cover the controls during play, and tabs, since the evenings are a choice for the buttons below them. The keys are printed by their controls, so there are no tooltips. The report's strip has one pen and neither pans nor zooms, so it leaves out range_slider, zoomable and gestures. It leaves out undo, which would keep a whole copy of the trace for each second.
+The page uses Stet's look, icons, dialog and shortcuts. It leaves out data_table, because the posted order and the log of cuts are short lists whose order is their meaning. It leaves out toasts, which would cover the controls during play, and tabs, since the evenings are a choice for the buttons below them. The keys are printed by their controls, so there are no tooltips. The report's strip has one pen and neither pans nor zooms, so it leaves out range_slider, zoomable and gestures. The gate's slider leaves out gestures too, which would take every finger and leave none to scroll. It leaves out undo, which would keep a whole copy of the trace for each second.
