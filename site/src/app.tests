@@ -1,5 +1,8 @@
 import test_tabs { BrowserTab, css }
-import ./playing { Silence, begin_monday, open_the_page, pass_minutes, play_to_the_report, text_at }
+import ./playing {
+  Silence, begin_evening, begin_monday, choose_evening, open_the_page, pass_minutes,
+  play_to_the_report, text_at,
+}
 import ./sound/scene { Scene }
 
 with test_tabs, Loudspeaker = Silence {}
@@ -97,7 +100,7 @@ test "the island and the controls are in sight together, on a phone or a small l
 test "nothing spills out of its panel or off the page, from the welcome to a report of blackouts" {
   set_time_limit(240s)
   tab = open_the_page()
-  tab.click(css(".evening b", text: "Wednesday"))
+  choose_evening(tab, :wednesday)
   expect widths_that_spill(tab) == []
   tab.click("Play with the meters")
   tab.type("Water gate", "0")
@@ -121,9 +124,7 @@ test "a practice fits each layout, and at 1280 by 800 its report's pictures and 
   set_time_limit(240s)
 
   // Wednesday has the longest name, and the most rows of notices.
-  tab = open_the_page()
-  tab.click(css(".evening b", text: "Wednesday"))
-  tab.click("Play by ear")
+  tab = begin_evening(:wednesday, is_by_ear: true)
   pass_minutes(18)
   tab.press("d")
   play_to_the_report(42)

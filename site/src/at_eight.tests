@@ -1,8 +1,8 @@
 // For two seconds after eight o'clock brings up a report, no click or tap does anything.
 import random
 import test_tabs { BrowserTab, becomes_true, css, wait }
-import ./playing { Silence, look_at, pass_minutes, point_at_second, text_at }
-import ./pressing { Hand, begin_in, middle_of, scrolled }
+import ./playing { Device, Silence, begin_monday, look_at, pass_minutes, point_at_second, text_at }
+import ./pressing { Hand, middle_of, scrolled }
 import ./speaker { Loudspeaker }
 
 with test_tabs, Loudspeaker = Silence {}
@@ -26,7 +26,7 @@ test "taps that are meant for the gate leave the report up, real or practice" {
     (375, 667, "Close the gate a little"),
   )
 
-  tab = begin_in(width, height, :finger)
+  tab = begin_monday(device: Device { width, height, hand: :finger })
   pass_minutes(59)
   tap_through_eight(tab, button)
   expect text_at(tab, ".when, .moment") == "Monday, 8:00 | 8:00:00"
@@ -43,7 +43,7 @@ test "taps that are meant for the gate leave the report up, real or practice" {
 
 test "the strip waits for two seconds after eight, and the keys don't" {
   set_time_limit(120s)
-  tab = playing.begin_monday()
+  tab = begin_monday()
   pass_minutes(60)
   wait(500ms)
   point_at_second(tab, 1800)
@@ -78,7 +78,7 @@ test "no press that falls in the wait changes anything, wherever it is and whate
   set_time_limit(240s)
   hand = each(Hand.finger, Hand.mouse)
   var dice = random.new(Int(hand))
-  tab = begin_in(1280, 800, hand)
+  tab = begin_monday(device: Device { width: 1280, height: 800, hand })
   pass_minutes(60)
   for round in 0..8 {
     (width, height) =
@@ -110,7 +110,7 @@ test "no press that falls in the wait changes anything, wherever it is and whate
 test "a press that begins before the wait is over does nothing, however late it ends" {
   set_time_limit(240s)
   hand = each(Hand.finger, Hand.mouse)
-  tab = begin_in(1280, 800, hand)
+  tab = begin_monday(device: Device { width: 1280, height: 800, hand })
   pass_minutes(60)
   for (begins_before_eight, held) in [(true, 0s), (true, 3s), (false, 3s)] {
     take_over_just_before_eight(tab)

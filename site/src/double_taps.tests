@@ -1,8 +1,10 @@
 // For a second after a click or a tap changes the screen, another within 40 pixels does nothing.
 import random
 import test_tabs { BrowserTab, css, wait }
-import ./playing { Silence, look_at, pass_minutes, play_to_the_report, text_at }
-import ./pressing { Hand, begin_in, middle_of, open_in }
+import ./playing {
+  Device, Silence, begin_monday, look_at, open_the_page, pass_minutes, play_to_the_report, text_at,
+}
+import ./pressing { Hand, middle_of }
 import ./speaker { Loudspeaker }
 
 with test_tabs, Loudspeaker = Silence {}
@@ -14,7 +16,7 @@ fn press_twice(tab: BrowserTab, hand: Hand, place: (F64, F64), gap: Duration) {
 }
 
 fn paused_at_one_minute_past(width: Int, height: Int) -> BrowserTab {
-  tab = begin_in(width, height, :finger)
+  tab = begin_monday(device: Device { width, height, hand: :finger })
   pass_minutes(1)
   tab.tap("Pause")
   tab
@@ -52,7 +54,7 @@ test "taps far from Carry on count at once, however quick they are" {
 test "a double press that gives up a practice, or leaves its report, keeps the place" {
   set_time_limit(240s)
   (width, height, hand) = each((390, 844, Hand.finger), (375, 667, :finger), (1920, 950, :mouse))
-  tab = begin_in(width, height, hand)
+  tab = begin_monday(device: Device { width, height, hand })
   play_to_the_report(60)
   for gap in [200ms, 500ms] {
     look_at(tab, "7:30:00")
@@ -112,7 +114,7 @@ fn change_and_fumble(tab: BrowserTab, hand: Hand, target: Str, seed: Int) {
 test "no press near one that changed the screen changes anything for a second, whatever the window" {
   set_time_limit(600s)
   (hand, way_on) = each((Hand.finger, "Play Monday again"), (Hand.mouse, "On to Wednesday"))
-  tab = open_in(1280, 800, hand)
+  tab = open_the_page(device: Device { width: 1280, height: 800, hand })
   var seed = 100 * Int(hand)
   for _ in 0..2 {
     for target in [
@@ -144,7 +146,7 @@ test "no press near one that changed the screen changes anything for a second, w
 test "a press counts just when it's over 40 pixels away, or begins a second or more later" {
   set_time_limit(120s)
   hand = each(Hand.finger, Hand.mouse)
-  tab = begin_in(1280, 800, hand)
+  tab = begin_monday(device: Device { width: 1280, height: 800, hand })
   box = tab.bounding_box("Pause")
   (x, y) = (box.x.round() + 10.0, box.y.round() + 10.0)
   for (dx, dy, late, counts) in [
@@ -164,7 +166,7 @@ test "a press counts just when it's over 40 pixels away, or begins a second or m
 
 test "each change has its own wait, which neither an ignored press nor a later change alters" {
   set_time_limit(120s)
-  tab = begin_in(1280, 800, :finger)
+  tab = begin_monday(device: Device { width: 1280, height: 800, hand: :finger })
   pause = middle_of(tab, "Pause")
   Hand.finger.press(tab, pause)
   wait(200ms)
@@ -179,7 +181,7 @@ test "each change has its own wait, which neither an ignored press nor a later c
 
 test "the keys are never held up, and a screen that one changes starts no wait" {
   set_time_limit(120s)
-  tab = begin_in(1280, 800, :mouse)
+  tab = begin_monday(device: Device { width: 1280, height: 800, hand: :mouse })
   press_twice(tab, :mouse, middle_of(tab, "Pause"), 200ms)
   tab.press("enter")
   tab.press("right")

@@ -1,6 +1,8 @@
 import random
 import test_tabs { TabStorageArea, css, wait }
-import ./playing { Silence, begin_monday, open_the_page, pass_minutes, text_at }
+import ./playing {
+  Silence, begin_evening, begin_monday, load_the_page, open_the_page, pass_minutes, text_at,
+}
 import ./rules/grid { Grid }
 import ./rules/verdict { Verdict }
 import ./sound/scene { Scene }
@@ -49,9 +51,7 @@ test "the towel holds the clock's figure at the last mark, and changes nothing a
   (evening, is_by_ear) =
     each((Evening.monday, true), (Evening.wednesday, false), (Evening.saturday, true))
   var dice = random.new(Int(evening))
-  tab = open_the_page()
-  tab.click(css(".evening b", text: evening.day))
-  tab.click(if is_by_ear { "Play by ear" } else { "Play with the meters" })
+  tab = begin_evening(evening, is_by_ear: is_by_ear)
 
   // This grid gets the same orders, and knows nothing of the towel.
   var grid = Grid(evening), is_down = is_by_ear, noted = ""
@@ -97,9 +97,7 @@ test "the towel holds the clock's figure at the last mark, and changes nothing a
 
 test "two tabs that finish at the same moment both keep their results" {
   set_time_limit(120s)
-  other = open_the_page()
-  other.click(css(".evening b", text: "Wednesday"))
-  other.click("Play by ear")
+  other = begin_evening(:wednesday, is_by_ear: true)
   tab = begin_monday()
   playing.keep_monday_for_two_stars(tab)
   expect text_at(other, "time") == "8:00"
@@ -126,8 +124,7 @@ test "the stars that an earlier version of the page saved are kept beside new on
   old_text = `{"best":{"saturday":{"stars":3,"is_by_ear":true,"in_tune_percent":90}}}`
   tab = test_tabs.open_blank_tab()
   tab.store(:local, "logbook", old_text)
-  tab.visit("/")
-  tab.set_frame_rate(4)
+  load_the_page(tab)
   expect text_at(tab, ".best") == "★★★ 90% in tune, by ear"
   tab.click("Play with the meters")
   playing.keep_monday_for_two_stars(tab)

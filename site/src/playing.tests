@@ -1,5 +1,7 @@
 // What the page tests share.
-import test_tabs { BrowserTab, css, open_tab, wait }
+import test_tabs { BrowserTab, css, open_blank_tab, wait }
+import ./pressing { Hand }
+import ./rules/evenings { Evening }
 import ./sound/scene { Scene }
 import ./speaker { Loudspeaker }
 
@@ -11,24 +13,47 @@ pub Silence is Loudspeaker {
   fn play(self, _scene: Scene, _is_muted: Bool) {}
 }
 
+// This is a window of a given size. It has a touch screen if it's for a finger.
+pub data Device { width: Int, height: Int, hand: Hand }
+
+pub fn open_the_page(device: Device? = none) -> BrowserTab {
+  tab = open_blank_tab()
+  if device is some(it) {
+    if it.hand == :finger { tab.add_touch_screen() }
+    tab.resize(it.width, it.height)
+  }
+
+  load_the_page(tab)
+  tab
+}
+
 // A frame is five seconds on the island, which keeps a whole evening quick to test.
-pub fn open_the_page() -> BrowserTab {
-  tab = open_tab("/")
+pub fn load_the_page(tab: BrowserTab) {
+  tab.visit("/")
   tab.set_frame_rate(4)
+}
+
+pub fn choose_evening(tab: BrowserTab, evening: Evening) {
+  tab.click(css(".evening b", text: evening.day))
+}
+
+pub fn begin_evening(
+  evening: Evening,
+  is_by_ear: Bool = false,
+  device: Device? = none,
+) -> BrowserTab {
+  tab = open_the_page(device: device)
+  if evening != :monday { choose_evening(tab, evening) }
+  button = if is_by_ear { "Play by ear" } else { "Play with the meters" }
+
+  // A test with its own device begins by a key, so that no press has come before its own.
+  if device is none { tab.click(button) } else { tab.press_in(button, "enter") }
   tab
 }
 
-pub fn begin_monday() -> BrowserTab {
-  tab = open_the_page()
-  tab.click("Play with the meters")
-  tab
-}
+pub fn begin_monday(device: Device? = none) -> BrowserTab { begin_evening(:monday, device: device) }
 
-pub fn begin_monday_by_ear() -> BrowserTab {
-  tab = open_the_page()
-  tab.click("Play by ear")
-  tab
-}
+pub fn begin_monday_by_ear() -> BrowserTab { begin_evening(:monday, is_by_ear: true) }
 
 pub fn pass_minutes(minutes: Int) { wait(3s * minutes) }
 

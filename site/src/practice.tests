@@ -1,7 +1,7 @@
 import test_tabs { BrowserTab, css, wait }
 import ./playing {
-  Silence, diesel_report, figure, idle_findings, idle_report, look_at, pass_minutes,
-  play_to_the_report, text_at,
+  Silence, begin_monday, diesel_report, figure, idle_findings, idle_report, look_at, open_the_page,
+  pass_minutes, play_to_the_report, text_at,
 }
 import ./sound/scene { Scene }
 import ./speaker { Loudspeaker }
@@ -90,7 +90,7 @@ test "going back to the real evening forgets the practice, whose star never ente
 
   tab.click("Play Monday again")
   expect text_at(tab, ".best") == "☆☆☆ 25% in tune, by ear"
-  expect text_at(playing.open_the_page(), ".best") == "☆☆☆ 25% in tune, by ear"
+  expect text_at(open_the_page(), ".best") == "☆☆☆ 25% in tune, by ear"
 }
 
 test "a practice has the diesel and the heaters as they were, and drops that second's moves" {
@@ -165,7 +165,7 @@ test "taking over while listening starts at the second that was reached" {
 
 test "a practice's paper reaches far enough to hold a real evening that was wilder" {
   set_time_limit(120s)
-  tab = playing.begin_monday()
+  tab = begin_monday()
   pass_minutes(50)
   tab.type("Water gate", "100")
   play_to_the_report(10)

@@ -1,23 +1,7 @@
 // What the tests of clicks and taps share. A hand goes to a place in the window, whatever is there.
-import test_tabs { BrowserTab, css, open_blank_tab }
+import test_tabs { BrowserTab, css }
 
 pub type Hand = finger | mouse
-
-pub fn open_in(width: Int, height: Int, hand: Hand) -> BrowserTab {
-  tab = open_blank_tab()
-  if hand == :finger { tab.add_touch_screen() }
-  tab.resize(width, height)
-  tab.visit("/")
-  tab.set_frame_rate(4)
-  tab
-}
-
-// This uses the keys, so no press has come before the test's own.
-pub fn begin_in(width: Int, height: Int, hand: Hand) -> BrowserTab {
-  tab = open_in(width, height, hand)
-  tab.press_in("Play with the meters", "enter")
-  tab
-}
 
 pub fn middle_of(tab: BrowserTab, target: Str) -> (F64, F64) {
   box = tab.bounding_box(target)

@@ -1,5 +1,5 @@
 import test_tabs { css, wait }
-import ./playing { Silence, figure, idle_report, look_at, pass_minutes, text_at }
+import ./playing { Silence, begin_monday, figure, idle_report, look_at, pass_minutes, text_at }
 import ./sound/scene { Scene }
 import ./speaker { Loudspeaker }
 
@@ -64,7 +64,7 @@ test "listening plays on from the moment, and only time sounds a breaker or the 
 
 test "an evening sounds just as it did, whatever is pressed while listening" {
   set_time_limit(120s)
-  tab = playing.begin_monday()
+  tab = begin_monday()
   for key in ["right", "d", "h", "right", "h", "left"] {
     pass_minutes(2)
     tab.press(key)

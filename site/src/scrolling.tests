@@ -1,8 +1,8 @@
 // A finger that goes up or down scrolls the page, and moves nothing that it happened to land on.
 import random
 import test_tabs { BrowserTab, css, wait }
-import ./playing { Silence, pass_minutes, play_to_the_report, text_at }
-import ./pressing { Hand, begin_in, middle_of, scrolled }
+import ./playing { Device, Silence, begin_monday, pass_minutes, play_to_the_report, text_at }
+import ./pressing { Hand, middle_of, scrolled }
 import ./speaker { Loudspeaker }
 
 with test_tabs, Loudspeaker = Silence {}
@@ -13,7 +13,7 @@ fn gate(tab: BrowserTab) -> Int { tab.value(css(slider)).to_int() else panic("it
 
 test "a swipe up from the gate's slider scrolls, and a tap or a sideways drag sets the gate" {
   set_time_limit(120s)
-  tab = begin_in(390, 664, :finger)
+  tab = begin_monday(device: Device { width: 390, height: 664, hand: :finger })
   pass_minutes(1)
   x = tab.bounding_box(css(slider)).width - 30.0
   tab.finger_down(css(slider), x, 20.0)
@@ -67,7 +67,7 @@ fn swipe_from_each(tab: BrowserTab, controls: [Str], seed: Int) {
 
 test "a swipe up or down scrolls, and at no point changes anything, whatever it starts on" {
   set_time_limit(240s)
-  tab = begin_in(390, 664, :finger)
+  tab = begin_monday(device: Device { width: 390, height: 664, hand: :finger })
   for seed in 0..10 {
     swipe_from_each(tab, [slider, ".winch button:last-child", ".diesel .lever", ".plot"], seed)
   }
@@ -79,7 +79,7 @@ test "a swipe up or down scrolls, and at no point changes anything, whatever it 
 test "a finger's sideways drag sets the gate just where the mouse would" {
   set_time_limit(120s)
   width = each(320, 1280)
-  tab = begin_in(width, 800, :finger)
+  tab = begin_monday(device: Device { width, height: 800, hand: :finger })
   box = tab.bounding_box(css(slider))
   var dice = random.new(0)
   for round in 0..12 {

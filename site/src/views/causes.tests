@@ -1,5 +1,8 @@
 import test_tabs { BrowserTab, css }
-import ../playing { Silence, along_the_plot, diesel_report, idle_report, pass_minutes, text_at }
+import ../playing {
+  Silence, along_the_plot, begin_evening, begin_monday, diesel_report, idle_report, pass_minutes,
+  text_at,
+}
 import ../speaker { Loudspeaker }
 
 with test_tabs, Loudspeaker = Silence {}
@@ -45,7 +48,7 @@ test "the strip has the diesel on until its fuel ran out, and the heaters off un
 }
 
 test "during play, the strip has none of the causes" {
-  tab = playing.begin_monday()
+  tab = begin_monday()
   tab.press("d")
   pass_minutes(1)
   expect tab.count(css(".power, .lane, .unannounced")) == 0 and tab.count(css(".key span")) == 3
@@ -53,9 +56,7 @@ test "during play, the strip has none of the causes" {
 
 test "no notice runs into another or off the paper, on any evening and in each layout" {
   set_time_limit(120s)
-  tab = playing.open_the_page()
-  tab.click(css(".evening b", text: each(Evening.all).day))
-  tab.click("Play by ear")
+  tab = begin_evening(each(Evening.all), is_by_ear: true)
   pass_minutes(60)
   for width in [320, 705, 1121] {
     tab.resize(width, 700)

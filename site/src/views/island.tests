@@ -1,6 +1,7 @@
 import test_tabs { BrowserTab, css, open_tab, wait }
 import ../playing {
-  Silence, begin_monday, begin_monday_by_ear, pass_minutes, play_to_the_report, text_at,
+  Silence, begin_monday, begin_monday_by_ear, open_the_page, pass_minutes, play_to_the_report,
+  text_at,
 }
 import ../speaker { Loudspeaker }
 
@@ -49,7 +50,7 @@ fn caption(tab: BrowserTab) -> Text { text_at(tab, ".island figcaption") }
 
 test "by ear, the clock's reading changes just as each ten-minute mark is reached" {
   set_time_limit(120s)
-  tab = open_tab("/")
+  tab = open_the_page()
   tab.set_frame_rate(20)
   tab.click("Play by ear")
 

@@ -1,6 +1,7 @@
 import test_tabs { css }
 import ../playing {
-  Silence, diesel_report, figure, idle_report, look_at, pass_minutes, play_to_the_report, text_at,
+  Silence, begin_monday, diesel_report, figure, idle_report, look_at, pass_minutes,
+  play_to_the_report, text_at,
 }
 import ../speaker { Loudspeaker }
 
@@ -59,7 +60,7 @@ test "a moment comes before the moves that were made in it" {
 
 test "the gate's figure is where it was set, and the supply is how far it had got" {
   set_time_limit(120s)
-  tab = playing.begin_monday()
+  tab = begin_monday()
   pass_minutes(59)
   tab.type("Water gate", "100")
   play_to_the_report(1)

@@ -18,8 +18,7 @@ test "the meters show a shortfall and what it has done to the pitch" {
 }
 
 test "playing by ear hides the meters until the towel is lifted" {
-  tab = open_the_page()
-  tab.click("Play by ear")
+  tab = begin_monday_by_ear()
   expect tab.count(css(".dial, .meters dd")) == 0
   tab.click("Lift the tea towel")
   expect tab.count(css(".dial, .meters dd")) == 3

@@ -1,5 +1,5 @@
 import test_tabs { BrowserTab, css, open_blank_tab, wait }
-import ../playing { Silence, begin_monday, pass_minutes, text_at }
+import ../playing { Device, Silence, begin_monday, begin_monday_by_ear, pass_minutes, text_at }
 import ../speaker { Loudspeaker }
 
 with test_tabs, Loudspeaker = Silence {}
@@ -33,7 +33,7 @@ test "a dark street's figure stays on the notice, on a small phone" {
 }
 
 test "each dark street has a button, which is ready in its turn whatever the mains are" {
-  tab = playing.begin_monday_by_ear()
+  tab = begin_monday_by_ear()
   expect tab.count(css(".posted button")) == 0
   tab.type("Water gate", "0")
   pass_minutes(3)
@@ -76,12 +76,7 @@ test "nothing shifts or is cut short as the buttons appear, in any layout" {
 test "on a phone, upright or on its side, each button is as big as a fingertip and takes a tap" {
   set_time_limit(240s)
   (width, height) = each((320, 640), (844, 390))
-  tab = open_blank_tab()
-  tab.add_touch_screen()
-  tab.resize(width, height)
-  tab.visit("/")
-  tab.set_frame_rate(4)
-  tab.click("Play with the meters")
+  tab = begin_monday(device: Device { width, height, hand: :finger })
   tab.type("Water gate", "0")
   pass_minutes(6)
   tab.type("Water gate", "100")

@@ -45,8 +45,7 @@ test "an evening with nobody at the controls" {
 
 test "an evening by ear, with a little too much water" {
   set_time_limit(120s)
-  tab = open_the_page()
-  tab.click("Play by ear")
+  tab = begin_monday_by_ear()
   playing.keep_monday_for_two_stars(tab)
   expect text_at(tab, ".report h2") == "A decent night's work." and tab.is_visible("All by ear")
   expect text_at(tab, ".report .stars") == "★★☆" and tab.name_of(css(".report .stars")) == "2 stars"
@@ -92,8 +91,7 @@ test "a cut on the stroke of eight is borne out by the lowest pitch and the trac
 
 test "one peek under the towel means that it wasn't by ear" {
   set_time_limit(120s)
-  tab = open_the_page()
-  tab.click("Play by ear")
+  tab = begin_monday_by_ear()
   tab.click("Lift the tea towel")
   tab.click("Cover the meters")
   playing.keep_monday_for_two_stars(tab)

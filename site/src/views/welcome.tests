@@ -1,5 +1,5 @@
 import test_tabs { css }
-import ../playing { Silence, open_the_page, pass_minutes, text_at }
+import ../playing { Silence, choose_evening, open_the_page, pass_minutes, text_at }
 import ../sound/scene { Scene }
 import ../speaker { Loudspeaker }
 
@@ -8,7 +8,7 @@ with test_tabs, Loudspeaker = Silence {}
 test "nothing starts until the player does, and then it's the chosen evening" {
   tab = open_the_page()
   pass_minutes(5)
-  tab.click(css(".evening b", text: "Saturday"))
+  choose_evening(tab, :saturday)
   expect tab.has_text(css(".advice"), "half time")
   expect Loudspeaker.switch_on.calls.is_empty()
   tab.click("Play with the meters")
