@@ -3,6 +3,7 @@ import ./playing {
   Silence, begin_evening, begin_monday, choose_evening, open_the_page, pass_minutes,
   play_to_the_report, text_at,
 }
+import ./sent
 import ./sound/scene { Scene }
 
 with test_tabs, Loudspeaker = Silence {}
@@ -33,7 +34,7 @@ test "M mutes during a pause, where the sheet offers it" {
   tab.click("Pause")
   tab.press("m")
   tab.click("Carry on")
-  expect Loudspeaker.play.calls.last()?.args.is_muted == true
+  expect sent.is_muted()
 }
 
 test "a held key keeps winding the gate, but throws a switch only once" {
@@ -54,7 +55,7 @@ test "a pause stops the time, the sound and the keys" {
   tab.click("Pause")
   tab.press("d")
   pass_minutes(10)
-  expect Loudspeaker.play.calls.last()?.args.scene == Scene {}
+  expect sent.latest() == Scene {}
   tab.press("escape")
   pass_minutes(1)
   expect text_at(tab, "time") == "7:03" and tab.is_visible("Start the diesel")
@@ -66,7 +67,7 @@ test "leaving the tab pauses the evening" {
   pass_minutes(10)
   tab.show()
   tab.click("Carry on")
-  expect text_at(tab, "time") == "7:00" and Loudspeaker.switch_on.calls.size == 2
+  expect text_at(tab, "time") == "7:00" and sent.times_switched_on() == 2
 }
 
 test "giving up leaves nothing behind" {
@@ -78,7 +79,7 @@ test "giving up leaves nothing behind" {
   pass_minutes(3)
   tab.click("Pause")
   tab.click("Give up this evening")
-  expect Loudspeaker.play.calls.last()?.args.scene == Scene {}
+  expect sent.latest() == Scene {}
   expect tab.count(css(".island .lit")) == 5
   tab.click("Play with the meters")
   expect tab.value("Water gate") == "56" and tab.is_visible("Start the diesel")

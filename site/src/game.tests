@@ -5,6 +5,7 @@ import ./playing {
 }
 import ./rules/grid { Grid }
 import ./rules/verdict { Verdict }
+import ./sent
 import ./sound/scene { Scene }
 import ./speaker { Loudspeaker }
 import ./views/words
@@ -87,7 +88,7 @@ test "the towel holds the clock's figure at the last mark, and changes nothing a
 
     pass_minutes(1)
     for _ in 0..60 { grid.run_for_a_second() }
-    expect Loudspeaker.play.calls.last()?.args.scene == Scene.of(grid)
+    expect sent.latest() == Scene.of(grid)
   }
 
   expect tab.has_text(css(".clock"), "You generated {grid.clock.cycles().with_commas()} cycles")

@@ -1,6 +1,7 @@
 import test_tabs { BrowserTab, css }
 import ./game { Phase }
 import ./playing { Silence, open_the_page, pass_minutes, text_at }
+import ./sent
 import ./speaker { Loudspeaker }
 
 with test_tabs, Loudspeaker = Silence {}
@@ -23,10 +24,9 @@ fn open_at(screen: Phase) -> BrowserTab {
 }
 
 // This includes what's behind a dialog.
-fn state_of(tab: BrowserTab) -> (Text, Text, Bool?) {
+fn state_of(tab: BrowserTab) -> (Text, Text, Bool) {
   gate = if tab.count(css(".gate")) > 0 { tab.value(css(".gate input")) } else { "" }
-  is_muted = Loudspeaker.play.calls.last()?.args.is_muted
-  (text_at(tab, "button, .moment"), gate, is_muted)
+  (text_at(tab, "button, .moment"), gate, sent.is_muted())
 }
 
 test "each key works on just its own screens, and never as part of a browser's shortcut" {

@@ -3,6 +3,7 @@ import ./playing {
   Silence, begin_monday, diesel_report, figure, idle_findings, idle_report, look_at, open_the_page,
   pass_minutes, play_to_the_report, text_at,
 }
+import ./sent
 import ./sound/scene { Scene }
 import ./speaker { Loudspeaker }
 
@@ -25,7 +26,7 @@ test "a practice by ear goes on just as the evening did, with the earlier trace 
   look_at(tab, "7:25:20")
   tab.set_frame_rate(20)
   tab.click("Take over by ear")
-  expect text_at(tab, ".when") == "Monday, 7:25 Practice" and Loudspeaker.switch_on.calls.size == 2
+  expect text_at(tab, ".when") == "Monday, 7:25 Practice" and sent.times_switched_on() == 2
   expect text_at(tab, ".island figcaption") == "At 7:20 the town clock was 25.94 s slow"
   expect tab.count(css("polyline.trace, .faint-trace, .power, .unannounced, .figures, .dial")) == 0
   wait(50ms * 24)
@@ -37,8 +38,7 @@ test "a practice by ear goes on just as the evening did, with the earlier trace 
   pass_minutes(35)
   expect verdict(tab) == "☆☆☆ | Practice | {idle_findings}"
   expect text_at(tab, ".when, .moment") == "Monday, 8:00 Practice | 8:00:00"
-  scenes = Loudspeaker.play.calls.map(call => call.args.scene)
-  expect scenes[scenes.size - 1].rings_the_bell_after(scenes[scenes.size - 2])
+  expect sent.has_just_rung_the_bell()
 }
 
 test "a practice can be taken over again, before or after its start, and leaves the real evening be" {
@@ -85,8 +85,7 @@ test "going back to the real evening forgets the practice, whose star never ente
   tab.click("Back to the real evening")
   pass_minutes(1)
   expect verdict(tab) == "☆☆☆ | All by ear | {idle_findings}" and tab.screen() == real
-  scenes = Loudspeaker.play.calls.map(call => call.args.scene)
-  expect not scenes[scenes.size - 1].rings_the_bell_after(scenes[scenes.size - 2])
+  expect not sent.has_just_rung_the_bell()
 
   tab.click("Play Monday again")
   expect text_at(tab, ".best") == "☆☆☆ 25% in tune, by ear"
@@ -129,7 +128,7 @@ test "a practice that's given up leaves nothing behind, and the next evening is 
     pass_minutes(1)
     expect tab.screen() == before and tab.is_visible("All by ear")
     expect figure(tab, "Gate setting") == "56%" and figure(tab, "Pitch").starts_with("49.96 Hz")
-    expect Loudspeaker.play.calls.last()?.args.scene == Scene { jumps: 1 }
+    expect sent.latest() == Scene { jumps: 1 }
   }
 
   tab.click("Play Monday again")

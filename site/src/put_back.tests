@@ -3,6 +3,7 @@ import ./playing {
   Silence, begin_monday, begin_monday_by_ear, figure, idle_findings, look_at, pass_minutes,
   play_to_the_report, text_at,
 }
+import ./sent
 import ./speaker { Loudspeaker }
 
 with test_tabs, Loudspeaker = Silence {}
@@ -101,10 +102,7 @@ test "putting streets back keeps All by ear, ends their cuts there and strikes n
   expect findings(tab)
     == "The town clock is 82.66 s slow | In tune for 31% of the hour | 7 power cuts"
   expect tab.is_visible("All by ear") and tab.is_visible("Shore Street, 7:41 to 7:46")
-
-  scenes = Loudspeaker.play.calls.map(call => call.args.scene)
-  breakers = List.filled_by(scenes.size - 1, i => scenes[i + 1].sounds_a_breaker_after(scenes[i]))
-  expect breakers.count(it => it) == 7
+  expect sent.struck_since(1).count(it => it.starts_with("breaker")) == 7
 }
 
 test "looking back and taking over treat putting a street back as any other move" {
@@ -159,6 +157,6 @@ test "each street's number puts it back, even from the gate's slider, and the ch
     expect dark_count(tab) == number
     tab.press_in("Water gate", "{number}")
     expect dark_count(tab) == number - 1
-    expect Loudspeaker.play.calls.last()?.args.scene.is_hall_lit == true
+    expect sent.latest().is_hall_lit
   }
 }

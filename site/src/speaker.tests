@@ -1,21 +1,20 @@
 import test_tabs
 import ./playing { Silence, begin_monday, open_the_page, pass_minutes }
 import ./rules/grid { Grid }
+import ./sent
 import ./sound/scene { Scene }
 
 with test_tabs, Loudspeaker = Silence {}
 
 test "what's heard follows the grid, and can be muted" {
   tab = begin_monday()
-  expect Loudspeaker.switch_on.calls.size == 1
+  expect sent.times_switched_on() == 1
   pass_minutes(5)
-  expect Loudspeaker.play.calls.last() is some(call)
-    and call.args.scene.kettles == 4
-    and call.args.scene.pitch.is_near(49.62 / 50.0, 0.0001)
+  expect sent.latest().kettles == 4 and sent.latest().pitch.is_near(49.62 / 50.0, 0.0001)
   tab.click("Mute")
-  expect Loudspeaker.play.calls.last()?.args.is_muted == true
+  expect sent.is_muted()
   tab.click("Unmute")
-  expect Loudspeaker.play.calls.last()?.args.is_muted == false
+  expect not sent.is_muted()
 }
 
 test "by ear, the loudspeaker is told of every frame of an evening, up to the closing bell" {
@@ -24,7 +23,7 @@ test "by ear, the loudspeaker is told of every frame of an evening, up to the cl
   tab.click("Too little power")
   tab.click("Play by ear")
   tab.press("d")
-  already_sent = Loudspeaker.play.calls.size
+  already_sent = sent.scenes().size
   pass_minutes(60)
 
   var grid = Grid(:monday), expected = List<Scene>()
@@ -34,6 +33,6 @@ test "by ear, the loudspeaker is told of every frame of an evening, up to the cl
     expected.push(Scene.of(grid))
   }
 
-  expect Loudspeaker.play.calls[already_sent..].map(call => call.args.scene) == expected
+  expect sent.scenes()[already_sent..] == expected
   expect expected.any(it => it.pitch > 1.05) and expected.any(it => it.dark_streets > 0)
 }

@@ -1,4 +1,4 @@
-import ./listening { loudest_between, peak, record, step }
+import ./ear { loudest_between, peak, record, step }
 
 const long_g = Tone { hertz: 400.0, vowel: :o, from: 0.0, until: 2.0 }
 
@@ -21,5 +21,5 @@ test "the note itself is strong on every vowel, so that it beats against the pia
   tone = Tone { ..long_g, hertz: each(200.0, 376.0, 500.0, 670.0), vowel: each(Vowel.all) }
   var altos = Section(:altos, step)
   sung = record((edit mix, seconds) => altos.sing(edit mix, tone, seconds, 1.0))
-  expect listening.strength(sung, tone.hertz) > 0.015
+  expect ear.strength(sung, tone.hertz) > 0.015
 }

@@ -1,4 +1,4 @@
-import ./listening { note_near, rate, record, step, strength }
+import ./ear { note_near, rate, record, step, strength }
 
 // Returns the next second of the machines' sound.
 fn Machines.hear(edit self, scene: Scene) -> List<F64> {

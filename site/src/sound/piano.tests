@@ -1,4 +1,4 @@
-import ./listening { loudest_between, peak, record, step }
+import ./ear { loudest_between, peak, record, step }
 
 test "a note is struck once, fades, and is damped at its end" {
   var piano = Piano(step)

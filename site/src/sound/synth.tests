@@ -1,5 +1,5 @@
 import ../rules/evenings { Evening }
-import ./listening { loudest_between, note_near, peak, rate, strength }
+import ./ear { loudest_between, note_near, peak, rate, strength }
 
 const rehearsing = Scene { rehearsal: :monday, seconds: 0.0, is_hall_lit: true }
 
@@ -7,7 +7,7 @@ const rehearsing = Scene { rehearsal: :monday, seconds: 0.0, is_hall_lit: true }
 fn Synth.hear(edit self, scene: Scene) -> List<F64> {
   @follow(scene)
   var block = List.filled(256, F32(0.0))
-  listening.record((edit samples, _) => {
+  ear.record((edit samples, _) => {
     @fill(edit block)
     for i, edit sample in samples { sample = F64(block[2 * i]) }
   })

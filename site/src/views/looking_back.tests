@@ -3,6 +3,7 @@ import ../playing {
   Silence, begin_monday, diesel_report, figure, idle_report, look_at, pass_minutes,
   play_to_the_report, text_at,
 }
+import ../sent
 import ../speaker { Loudspeaker }
 
 with test_tabs, Loudspeaker = Silence {}
@@ -35,7 +36,7 @@ test "the pictures and the figures show the moment, and the findings the whole e
   look_at(tab, "7:00:00")
   tab.press("left")
   expect text_at(tab, ".moment") == "7:00:00" and figure(tab, "Town clock") == "dead right"
-  expect Loudspeaker.play.calls.last()?.args.scene.rehearsal is none
+  expect sent.latest().rehearsal is none
 }
 
 test "a moment comes before the moves that were made in it" {

@@ -1,65 +1,48 @@
+// Listening to an evening again, from its report.
 import test_tabs { css, wait }
 import ./playing { Silence, begin_monday, figure, idle_report, look_at, pass_minutes, text_at }
+import ./sent
 import ./sound/scene { Scene }
 import ./speaker { Loudspeaker }
 
 with test_tabs, Loudspeaker = Silence {}
 
-fn sent() -> List<Scene> { Loudspeaker.play.calls.map(call => call.args.scene) }
-
-fn latest() -> Scene { sent().last() else panic("nothing was sent") }
-
-fn is_quiet() -> Bool { Scene { ..latest(), jumps: 0, is_over: false } == Scene {} }
-
-// Returns what the synthesizer is to strike for the scenes after the first `from`.
-fn struck_since(from: Int) -> List<Text> {
-  scenes = sent()
-  var struck = List<Text>()
-  for i in from..scenes.size {
-    if scenes[i].sounds_a_breaker_after(scenes[i - 1]) {
-      struck.push("breaker at {((scenes[i].seconds else 0.0) * 20.0).to_fixed(0)}")
-    }
-
-    if scenes[i].rings_the_bell_after(scenes[i - 1]) { struck.push("bell") }
-  }
-
-  struck
-}
-
 test "listening plays on from the moment, and only time sounds a breaker or the bell" {
   set_time_limit(120s)
   tab = idle_report()
-  expect struck_since(sent().size - 1) == ["bell"]
-  from = sent().size
+  expect sent.struck_since(sent.scenes().size - 1) == ["bell"]
+  from = sent.scenes().size
   tab.set_frame_rate(20)
   look_at(tab, "7:16:00")
-  expect is_quiet()
+  expect sent.is_quiet()
   tab.click("Listen from here")
-  expect (latest().pitch * 50.0).to_fixed(2) == "48.13" and latest().is_hall_lit
-  expect Loudspeaker.switch_on.calls.size == 2
+  expect (sent.latest().pitch * 50.0).to_fixed(2) == "48.13" and sent.latest().is_hall_lit
+  expect sent.times_switched_on() == 2
   wait(3s)
-  expect text_at(tab, ".moment") == "7:17:00" and struck_since(from) == ["breaker at 979"]
+  expect text_at(tab, ".moment") == "7:17:00" and sent.struck_since(from) == ["breaker at 979"]
 
   look_at(tab, "7:43:00")
-  expect (latest().pitch * 50.0).to_fixed(2) == "46.83" and latest().dark_streets == 4
+  expect (sent.latest().pitch * 50.0).to_fixed(2) == "46.83" and sent.latest().dark_streets == 4
   expect tab.count(css(".street:not(.lit)")) == 4
   wait(1s)
   tab.click("Stop listening")
   wait(1s)
-  expect text_at(tab, ".moment") == "7:43:20" and is_quiet()
+  expect text_at(tab, ".moment") == "7:43:20" and sent.is_quiet()
 
   look_at(tab, "8:00:00")
   tab.press("l")
-  expect text_at(tab, ".moment") == "7:00:00" and not is_quiet()
+  expect text_at(tab, ".moment") == "7:00:00" and not sent.is_quiet()
 
   // Choosing eight o'clock ends it too, but without the bell that time would have rung.
   look_at(tab, "8:00:00")
-  expect tab.is_visible("Listen from here") and struck_since(from) == ["breaker at 979"]
+  expect tab.is_visible("Listen from here") and sent.struck_since(from) == ["breaker at 979"]
   look_at(tab, "7:59:00")
   tab.press("l")
   wait(5s)
-  expect text_at(tab, ".moment") == "8:00:00" and tab.is_visible("Listen from here") and is_quiet()
-  expect struck_since(from) == ["breaker at 979", "bell"]
+  expect text_at(tab, ".moment") == "8:00:00"
+    and tab.is_visible("Listen from here")
+    and sent.is_quiet()
+  expect sent.struck_since(from) == ["breaker at 979", "bell"]
 }
 
 test "an evening sounds just as it did, whatever is pressed while listening" {
@@ -73,16 +56,16 @@ test "an evening sounds just as it did, whatever is pressed while listening" {
   pass_minutes(48)
 
   // A move changes the sound within its second, so only each second's first scene is compared.
-  played = first_of_each_second(sent())
+  played = first_of_each_second(sent.scenes())
   findings = text_at(tab, ".findings")
-  from = sent().size
+  from = sent.scenes().size
   tab.press("l")
   for key in ["d", "h", "t", "p", "m", "m"] {
     pass_minutes(10)
     tab.press(key)
   }
 
-  expect first_of_each_second(sent()[from..]) == played and played.size == 720
+  expect first_of_each_second(sent.scenes()[from..]) == played and played.size == 720
   expect text_at(tab, ".findings") == findings and figure(tab, "Gate setting") == "58%"
 }
 
@@ -104,12 +87,12 @@ test "listening can be muted, and stops on leaving the tab or the report" {
   tab.key_up("l")
   tab.press("m")
   wait(750ms)
-  expect Loudspeaker.play.calls.last()?.args.is_muted == true
+  expect sent.is_muted()
   tab.press("right")
   expect text_at(tab, ".moment") == "7:00:25" and tab.is_visible("Stop listening")
 
   tab.hide()
-  expect is_quiet()
+  expect sent.is_quiet()
   tab.show()
   pass_minutes(1)
   expect text_at(tab, ".moment") == "7:00:25" and tab.is_visible("Listen from here")
@@ -117,5 +100,5 @@ test "listening can be muted, and stops on leaving the tab or the report" {
   tab.press("l")
   tab.click("On to Wednesday")
   pass_minutes(1)
-  expect is_quiet()
+  expect sent.is_quiet()
 }
