@@ -3,6 +3,7 @@ import random
 import test_tabs { BrowserTab, css, wait }
 import ./playing {
   Device, Silence, begin_monday, look_at, open_the_page, pass_minutes, play_to_the_report, text_at,
+  wait_out_the_change,
 }
 import ./pressing { Hand, middle_of }
 import ./speaker { Loudspeaker }
@@ -60,18 +61,17 @@ test "a double press that gives up a practice, or leaves its report, keeps the p
     look_at(tab, "7:30:00")
     tab.click("Take over with the meters")
     tab.press("p")
-    wait(1s)
+    wait_out_the_change()
     press_twice(tab, hand, middle_of(tab, "Give up this practice"), gap)
     expect text_at(tab, ".when, .moment") == "Monday, 7:30 | 7:30:00"
     if width != 375 { continue }
 
     tab.press_in("Take over with the meters", "enter")
-    pass_minutes(30)
-    wait(3s)
+    play_to_the_report(30)
     back = tab.bounding_box("Back to the real evening")
     press_twice(tab, hand, (back.x + back.width / 2.0, back.y + back.height - 2.0), gap)
     expect text_at(tab, ".when, .moment") == "Monday, 8:00 | 8:00:00"
-    wait(1s)
+    wait_out_the_change()
   }
 }
 
@@ -156,11 +156,11 @@ test "a press counts just when it's over 40 pixels away, or begins a second or m
     hand.press(tab, (x, y))
     wait(late)
     hand.put_down(tab, (x + dx, y + dy))
-    if not counts { wait(1s) }
+    if not counts { wait_out_the_change() }
     hand.lift(tab)
     expect tab.is_visible("Carry on") != counts
     if not counts { tab.press("p") }
-    wait(1s)
+    wait_out_the_change()
   }
 }
 

@@ -57,6 +57,9 @@ pub fn begin_monday_by_ear() -> BrowserTab { begin_evening(:monday, is_by_ear: t
 
 pub fn pass_minutes(minutes: Int) { wait(3s * minutes) }
 
+// For a second after a press has changed the screen, another that's near it does nothing.
+pub fn wait_out_the_change() { wait(1s) }
+
 // A report takes no click or tap for its first two seconds.
 pub fn play_to_the_report(minutes: Int) {
   pass_minutes(minutes)
@@ -64,6 +67,11 @@ pub fn play_to_the_report(minutes: Int) {
 }
 
 pub fn text_at(tab: BrowserTab, selector: Str) -> Text { tab.texts(css(selector)).join(" | ") }
+
+// Returns the points of one of the strip's lines, such as "trace" or "supply".
+pub fn line(tab: BrowserTab, name: Str) -> Text {
+  tab.attribute(css("polyline.{name}"), "points") else panic("a line has points")
+}
 
 // Returns the report of a Monday that was played by ear, with no control touched.
 pub fn idle_report() -> BrowserTab {

@@ -1,7 +1,7 @@
 import test_tabs { BrowserTab, css, wait }
 import ./playing {
-  Silence, begin_monday, diesel_report, figure, idle_findings, idle_report, look_at, open_the_page,
-  pass_minutes, play_to_the_report, text_at,
+  Silence, begin_monday, diesel_report, figure, idle_findings, idle_report, line, look_at,
+  open_the_page, pass_minutes, play_to_the_report, text_at, wait_out_the_change,
 }
 import ./sent
 import ./sound/scene { Scene }
@@ -13,8 +13,6 @@ fn take_over_at(tab: BrowserTab, time: Str) {
   look_at(tab, time)
   tab.click("Take over with the meters")
 }
-
-fn line(tab: BrowserTab, name: Str) -> Text? { tab.attribute(css(name), "points") }
 
 fn verdict(tab: BrowserTab) -> Text { text_at(tab, ".report .stars, .report .badge, .finding h3") }
 
@@ -44,14 +42,14 @@ test "a practice by ear goes on just as the evening did, with the earlier trace 
 test "a practice can be taken over again, before or after its start, and leaves the real evening be" {
   set_time_limit(240s)
   tab = idle_report()
-  (real, logbook) = (line(tab, ".trace"), tab.stored(:unsent, "logbook"))
+  (real, logbook) = (line(tab, "trace"), tab.stored(:unsent, "logbook"))
   take_over_at(tab, "7:38:00")
   tab.type("Water gate", "72")
   play_to_the_report(22)
   better =
     "★☆☆ | Practice | The town clock is 2.94 s fast | In tune for 21% of the hour | 5 power cuts"
   expect verdict(tab) == better and text_at(tab, ".faint-line") == "The real evening"
-  expect line(tab, ".faint-trace") == real and line(tab, ".trace") != real
+  expect line(tab, "faint-trace") == real and line(tab, "trace") != real
 
   // Giving up returns to the practice that this one was taken over from.
   take_over_at(tab, "7:50:00")
@@ -64,10 +62,10 @@ test "a practice can be taken over again, before or after its start, and leaves 
 
   take_over_at(tab, "7:45:00")
   play_to_the_report(15)
-  expect verdict(tab) == better and line(tab, ".faint-trace") == real
+  expect verdict(tab) == better and line(tab, "faint-trace") == real
   take_over_at(tab, "7:30:00")
   pass_minutes(30)
-  expect verdict(tab) == "☆☆☆ | Practice | {idle_findings}" and line(tab, ".faint-trace") == real
+  expect verdict(tab) == "☆☆☆ | Practice | {idle_findings}" and line(tab, "faint-trace") == real
   expect tab.stored(:unsent, "logbook") == logbook and logbook is not none
 }
 
@@ -100,7 +98,7 @@ test "a practice has the diesel and the heaters as they were, and drops that sec
   expect text_at(tab, ".heaters .state, .heaters .reading") == "Off, and cooling | 7 min"
   tab.press("p")
   tab.click("Give up this practice")
-  wait(1s)
+  wait_out_the_change()
 
   for (time, error) in [
     ("7:12:00", "222.90 s fast"), ("7:11:00", "207.18 s fast"), ("7:10:00", "67.56 s slow"),
@@ -168,11 +166,11 @@ test "a practice's paper reaches far enough to hold a real evening that was wild
   pass_minutes(50)
   tab.type("Water gate", "100")
   play_to_the_report(10)
-  (wild, real) = (tab.attribute(css(".plot svg"), "viewBox"), line(tab, ".trace"))
+  (wild, real) = (tab.attribute(css(".plot svg"), "viewBox"), line(tab, "trace"))
   take_over_at(tab, "7:50:00")
   play_to_the_report(10)
   expect tab.is_visible("Highest: 52.72 Hz, 92 cents sharp") and wild == "0 -11000 3600 22000"
-  expect tab.attribute(css(".plot svg"), "viewBox") == wild and line(tab, ".faint-trace") == real
+  expect tab.attribute(css(".plot svg"), "viewBox") == wild and line(tab, "faint-trace") == real
 
   // The keys still work once the button that had the focus has been disabled, or has gone.
   tab.press("left")

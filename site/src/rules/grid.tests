@@ -1,27 +1,25 @@
-fn Grid.run_until(edit self, second: Int) {
-  while @second() < second { @run_for_a_second() }
-}
+import ./running { run_until }
 
 test "every evening begins in balance" {
   var grid = Grid(each(Evening.all))
-  grid.run_until(179)
+  run_until(edit grid, 179)
   expect grid.supply() == 56_000 and grid.demand() == 56_000
   expect grid.frequency == 50_000_000 and grid.clock_error_ms() == 0
 }
 
 test "the first kettle pulls the pitch down, and the clock falls behind" {
   var grid = Grid(:monday)
-  grid.run_until(241)
+  run_until(edit grid, 241)
   expect grid.running(:kettle, :shore) == 1 and grid.running(:kettle, :brae) == 0
   expect grid.frequency == 49_998_000
-  grid.run_until(500)
+  run_until(edit grid, 500)
   expect grid.clock_error_ms() < -2000
 }
 
 test "postponing the heaters, or running the diesel, sends the pitch up" {
   var grid = Grid(:monday)
   grid.obey(each(Order.switch_heaters, Order.switch_diesel))
-  grid.run_until(400)
+  run_until(edit grid, 400)
   expect grid.frequency > 51_000_000
 }
 
@@ -43,7 +41,7 @@ test "no run of orders stops an evening short" (evening: Evening, orders: List<(
   var grid = Grid(evening)
   for (order, seconds) in orders {
     grid.obey(order)
-    grid.run_until(min(grid.second() + seconds, 3600))
+    run_until(edit grid, min(grid.second() + seconds, 3600))
     expect grid.supply() >= 0 and grid.demand() > 0
   }
 }
@@ -75,13 +73,13 @@ fn Grid.returns(self, from: Int, to: Int) -> List<(Street, Int)> {
 
 test "a street that's put back draws from that second, and can be cut off again" {
   var grid = Grid(:monday)
-  grid.run_until(1500)
+  run_until(edit grid, 1500)
   before = copy grid
   grid.obey(:put_back(:quarry))
   expect grid.is_lit(:quarry) and grid.frequency == before.frequency
   expect grid.demand() == mains.drawn_at(grid.frequency, 56_000)
   expect grid.outages == [Outage { street: :quarry, from: 979, until: 1500 }]
-  grid.run_until(3600)
+  run_until(edit grid, 3600)
   expect grid.outages[1].street == :quarry and grid.outages[1].from == 1799
   expect grid.outages.size == 7 and grid.clock_error_ms() == -69_060
 }
@@ -96,27 +94,27 @@ test "a lit street, low mains or a street out of turn leaves the evening as it w
   )
 
   var grid = Grid(:monday), idle = Grid(:monday)
-  grid.run_until(second)
+  run_until(edit grid, second)
   grid.obey(:put_back(street))
-  grid.run_until(3600)
-  idle.run_until(3600)
+  run_until(edit grid, 3600)
+  run_until(edit idle, 3600)
   expect grid == idle and idle.clock_error_ms() == -67_560
   expect idle.returns(0, 1800) == [(:quarry, 1545)]
 }
 
 test "the streets that are left come back a minute apart, from the last one that was put back" {
   var grid = Grid(:monday)
-  grid.run_until(2760)
+  run_until(edit grid, 2760)
   grid.obey(:put_back(:brae))
   var both = copy grid
-  grid.run_until(3600)
+  run_until(edit grid, 3600)
   expect grid.returns(2700, 3000)
     == [(:brae, 2760), (:shore, 2820), (:boatyard, 2880), (:quarry, 2940)]
   expect grid.outages.size == 7 and grid.clock_error_ms() == -79_080
 
-  both.run_until(2790)
+  run_until(edit both, 2790)
   both.obey(:put_back(:shore))
-  both.run_until(3600)
+  run_until(edit both, 3600)
   expect both.returns(2700, 3000)
     == [(:brae, 2760), (:shore, 2790), (:boatyard, 2850), (:quarry, 2910)]
   expect both.outages.size == 7 and both.clock_error_ms() == -82_660
@@ -125,7 +123,7 @@ test "the streets that are left come back a minute apart, from the last one that
 test "every street can be put back within one second, and each cut still counts" {
   var grid = Grid(:monday)
   grid.obey(:set_gate(0))
-  grid.run_until(600)
+  run_until(edit grid, 600)
   grid.obey(:set_gate(100))
   while grid.frequency < 49_500_000 { grid.run_for_a_second() }
   for street in reverse Street.all { grid.obey(:put_back(street)) }

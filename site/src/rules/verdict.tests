@@ -1,5 +1,6 @@
 import ./evenings { Evening }
 import ./grid { Order }
+import ./running { run_until }
 
 expect [49_499_999, 49_500_000, 50_500_000, 50_500_001].map(tuning)
   == [:flat, :in_tune, :in_tune, :sharp]
@@ -57,6 +58,6 @@ test "the later evenings lose streets without the diesel" {
 
 test "doing nothing earns nothing" {
   var grid = Grid(each(Evening.all))
-  while not grid.is_over() { grid.run_for_a_second() }
+  run_until(edit grid, 3600)
   expect Verdict.of(grid).stars() == 0
 }

@@ -1,6 +1,8 @@
+import ../rules/running { run_until }
+
 test "a scene has the grid's pitch, and only the appliances that have power" {
   var grid = Grid(:wednesday)
-  while grid.second() < 200 { grid.run_for_a_second() }
+  run_until(edit grid, 200)
   sawing = Scene.of(grid)
   expect sawing.rehearsal == :wednesday and sawing.seconds == 10.0 and sawing.saws == 1
 
@@ -16,7 +18,7 @@ test "Quarry Road's kettles are heard just when it's lit" {
   (gate, dark_streets, kettles) = each((68, 0, 3), (56, 1, 0))
   var grid = Grid(:monday)
   grid.obey(:set_gate(gate))
-  while grid.second() < 1200 { grid.run_for_a_second() }
+  run_until(edit grid, 1200)
   heard = Scene.of(grid)
   expect (heard.dark_streets, heard.kettles, heard.saws) == (dark_streets, kettles, 1)
 }
@@ -33,10 +35,10 @@ test "the diesel starts slowly, and then turns with the mains" {
 test "a stopped diesel is heard to run down" {
   var grid = Grid(:monday)
   grid.obey(:switch_diesel)
-  while grid.second() < 120 { grid.run_for_a_second() }
+  run_until(edit grid, 120)
   expect Scene.of(grid).diesel_speed == 0.625
 
-  while grid.second() < 500 { grid.run_for_a_second() }
+  run_until(edit grid, 500)
   grid.obey(:switch_diesel)
   for share in [0.5, 0.0] {
     for _ in 0..100 { grid.run_for_a_second() }
@@ -47,7 +49,7 @@ test "a stopped diesel is heard to run down" {
 test "a diesel that's started again as it runs down doesn't lose its speed at a stroke" {
   var grid = Grid(:monday)
   grid.obey(:switch_diesel)
-  while grid.second() < 500 { grid.run_for_a_second() }
+  run_until(edit grid, 500)
   grid.obey(:switch_diesel)
   grid.obey(:switch_diesel)
   expect grid.diesel.watts == 40_000

@@ -1,7 +1,7 @@
 import test_tabs { BrowserTab, css }
 import ../playing {
-  Silence, along_the_plot, begin_evening, begin_monday, diesel_report, idle_report, pass_minutes,
-  text_at,
+  Silence, along_the_plot, begin_evening, begin_monday, diesel_report, idle_report, line,
+  pass_minutes, text_at,
 }
 import ../speaker { Loudspeaker }
 
@@ -9,10 +9,6 @@ with test_tabs, Loudspeaker = Silence {}
 
 // A postponement of one second falls between the usual points.
 expect points([9000, 9000, 9000, 0, 9000, 9000, 9000]) == "0,-9000 2,-9000 3,0 4,-9000 5,-9000 "
-
-fn line(tab: BrowserTab, name: Str) -> Text {
-  tab.attribute(css("polyline.{name}"), "points") else ""
-}
 
 test "the idle evening's strip has a level supply, and the two loads that nobody announced" {
   set_time_limit(120s)

@@ -26,28 +26,19 @@ test "playing by ear hides the meters until the towel is lifted" {
   expect tab.count(css(".dial, .meters dd")) == 0
 }
 
-// A line of the motto is 24 pixels high.
-fn has_a_broken_clause(tab: BrowserTab) -> Bool {
-  tab.bounding_boxes(css(".motto span")).any(clause => clause.height > 30.0)
-}
-
-test "at 1280 wide, the motto's first sentence breaks at its comma" {
+test "the motto breaks only at its commas, at any width" {
   set_time_limit(120s)
   tab = begin_monday_by_ear()
-  tab.resize(1280, 720)
   expect text_at(tab, ".motto")
     == "If the choir sinks, give it water. If it climbs, take some away."
   expect text_at(tab, ".motto span")
     == "If the choir sinks, | give it water. | If it climbs, | take some away."
-  expect not has_a_broken_clause(tab)
-}
-
-test "the motto breaks only at its commas, at any width" {
-  set_time_limit(120s)
-  tab = begin_monday_by_ear()
   broken = List.filled_by(61, step => 320 + 20 * step).filter(width => {
     tab.resize(width, 720)
-    has_a_broken_clause(tab) or tab.overflows_horizontally(css(".meters"))
+
+    // A line of the motto is 24 pixels high.
+    tab.bounding_boxes(css(".motto span")).any(clause => clause.height > 30.0)
+      or tab.overflows_horizontally(css(".meters"))
   })
 
   expect broken == []

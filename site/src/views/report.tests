@@ -1,6 +1,6 @@
 import test_tabs { css }
 import ../playing {
-  Silence, begin_monday, begin_monday_by_ear, open_the_page, pass_minutes, play_to_the_report,
+  Silence, begin_monday, begin_monday_by_ear, line, open_the_page, pass_minutes, play_to_the_report,
   text_at,
 }
 import ../speaker { Loudspeaker }
@@ -32,7 +32,7 @@ test "an evening with nobody at the controls" {
     "Quarry Road, 7:54 to 8:00",
   ]
   expect tab.count(css(".outage")) == 7 and tab.count(css(".outage[x='979'][width='566']")) == 1
-  expect (tab.attribute(css(".trace"), "points") else "").ends_with(" 3595,104 3600,68 ")
+  expect line(tab, "trace").ends_with(" 3595,104 3600,68 ")
 
   // The clock stands at 52.44 seconds past the minute.
   expect tab.attribute(css(".second-hand"), "transform") == "rotate(314.6)"
@@ -86,7 +86,7 @@ test "a cut on the stroke of eight is borne out by the lowest pitch and the trac
   pass_minutes(4)
   expect tab.texts(css(".finding li")) == ["Quarry Road, 8:00 to 8:00"]
   expect tab.has_text(css(".findings"), "Lowest: 47.97 Hz")
-  expect (tab.attribute(css(".trace"), "points") else "").ends_with(" 3600,2026 ")
+  expect line(tab, "trace").ends_with(" 3600,2026 ")
 }
 
 test "one peek under the towel means that it wasn't by ear" {
