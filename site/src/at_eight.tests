@@ -125,3 +125,19 @@ test "a press that begins before the wait is over does nothing, however late it 
     expect tab.screen() == report
   }
 }
+
+test "a drag of the gate that's still going on after the wait leaves the report as it is" {
+  set_time_limit(120s)
+  tab = begin_monday(device: Device { width: 390, height: 844, hand: :finger })
+  pass_minutes(59)
+  wait(2500ms)
+  (x, y) = middle_of(tab, "Water gate")
+  Hand.finger.put_down(tab, (x, y))
+  Hand.finger.slide_to(tab, (x + 40.0, y))
+  expect tab.value("Water gate") != "56"
+  wait(3s)
+  report = tab.screen()
+  Hand.finger.slide_to(tab, (x - 40.0, y))
+  Hand.finger.lift(tab)
+  expect text_at(tab, ".when, .moment") == "Monday, 8:00 | 8:00:00" and tab.screen() == report
+}

@@ -119,19 +119,21 @@ pub fn figure(tab: BrowserTab, name: Str) -> Text {
   all.filter_map(it => it.strip_prefix("{name} ").map(rest => Text(rest))).join(" | ")
 }
 
-// Each pair is a minute, and where the gate is set then.
-const monday_plan = [
-  (4, 64), (9, 56), (14, 68), (19, 74), (22, 62), (24, 56), (27, 70), (32, 56), (39, 80), (40, 100),
-  (45, 75), (46, 56), (50, 64), (55, 56),
-]
-
-pub fn keep_monday_for_two_stars(tab: BrowserTab) {
+// Plays from seven o'clock to the report. Each pair is a minute, and where the gate is set then.
+pub fn work_the_gate(tab: BrowserTab, plan: [(Int, Int)]) {
   var now = 0
-  for (minute, setting) in monday_plan {
+  for (minute, setting) in plan {
     pass_minutes(minute - now)
     tab.type("Water gate", "{setting}")
     now = minute
   }
 
   play_to_the_report(60 - now)
+}
+
+pub fn keep_monday_for_two_stars(tab: BrowserTab) {
+  work_the_gate(tab, [
+    (4, 64), (9, 56), (14, 68), (19, 74), (22, 62), (24, 56), (27, 70), (32, 56), (39, 80),
+    (40, 100), (45, 75), (46, 56), (50, 64), (55, 56),
+  ])
 }

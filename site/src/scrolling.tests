@@ -1,7 +1,9 @@
 // A finger that goes up or down scrolls the page, and moves nothing that it happened to land on.
 import random
 import test_tabs { BrowserTab, css, wait }
-import ./playing { Device, Silence, begin_monday, pass_minutes, play_to_the_report, text_at }
+import ./playing {
+  Device, Silence, along_the_plot, begin_monday, look_at, pass_minutes, play_to_the_report, text_at,
+}
 import ./pressing { Hand, middle_of, scrolled }
 import ./speaker { Loudspeaker }
 
@@ -92,12 +94,7 @@ test "a finger's sideways drag sets the gate just where the mouse would" {
     for hand in Hand.all {
       tab.type("Water gate", "56")
       hand.put_down(tab, (box.x + from, box.y + 20.0))
-      if hand == :finger {
-        tab.finger_move(css(slider), to, 25.0)
-      } else {
-        tab.point_at(css(slider), to, 25.0)
-      }
-
+      hand.slide_to(tab, (box.x + to, box.y + 25.0))
       settings.push(gate(tab))
       hand.lift(tab)
       settings.push(gate(tab))
@@ -105,4 +102,26 @@ test "a finger's sideways drag sets the gate just where the mouse would" {
 
     expect settings.all(it => (it - settings[3]).abs() <= 1)
   }
+}
+
+test "a finger that goes only 14 pixels sideways works the gate or the strip as it lifts" {
+  set_time_limit(120s)
+  tab = begin_monday(device: Device { width: 390, height: 844, hand: :finger })
+
+  // The handle is 17.6 pixels wide, and stays within the slider.
+  handle = 8.8 + 0.56 * (tab.bounding_box(css(slider)).width - 17.6)
+  tab.finger_down(css(slider), handle, 22.0)
+  tab.finger_move(css(slider), handle + 14.0, 22.0)
+  expect gate(tab) == 56
+  tab.finger_up()
+  expect gate(tab) == 62
+
+  play_to_the_report(60)
+  look_at(tab, "7:10:00")
+  half_past = along_the_plot(tab, 1800)
+  tab.finger_down(css(".scrubber"), half_past, 30.0)
+  tab.finger_move(css(".scrubber"), half_past + 14.0, 30.0)
+  expect text_at(tab, ".moment") == "7:10:00"
+  tab.finger_up()
+  expect text_at(tab, ".moment") == "7:32:40"
 }

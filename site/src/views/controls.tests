@@ -1,5 +1,7 @@
 import test_tabs { css }
-import ../playing { Silence, begin_monday, pass_minutes, text_at }
+import ../playing {
+  Silence, begin_monday, figure, look_at, pass_minutes, play_to_the_report, text_at,
+}
 import ../speaker { Loudspeaker }
 
 with test_tabs, Loudspeaker = Silence {}
@@ -66,4 +68,22 @@ test "each bar is as long as what's left" {
   for (panel, percent) in [("gate", 89), ("diesel", 93), ("heaters", 75)] {
     expect tab.attribute(css(".{panel} .level div"), "style") == "width: {percent}%;"
   }
+}
+
+test "a stopped diesel runs down, and is then on offer in play and stopped on the report" {
+  set_time_limit(120s)
+  tab = begin_monday()
+  panel = ".diesel strong, .diesel .state, .diesel .reading"
+  expect text_at(tab, panel) == "0 kW | 40 kW, after 4 min to warm | 30 min"
+  tab.click("Start the diesel")
+  pass_minutes(8)
+  tab.click("Stop the diesel")
+  pass_minutes(1)
+  expect text_at(tab, panel) == "28 kW | Running down | 22 min"
+  pass_minutes(3)
+  expect text_at(tab, panel) == "0 kW | 40 kW, after 4 min to warm | 22 min"
+
+  play_to_the_report(48)
+  look_at(tab, "7:12:00")
+  expect figure(tab, "Diesel") == "0 kW Stopped"
 }

@@ -1,6 +1,9 @@
 import random
 import test_tabs { BrowserTab, css }
-import ../playing { Silence, begin_monday, begin_monday_by_ear, pass_minutes, text_at }
+import ../playing {
+  Silence, begin_monday, begin_monday_by_ear, choose_evening, open_the_page, pass_minutes, text_at,
+}
+import ../sent
 import ../speaker { Loudspeaker }
 
 with test_tabs, Loudspeaker = Silence {}
@@ -120,4 +123,45 @@ test "no pause changes the blackboard, at any minute of an evening or of a pract
   }
 
   expect was_dark and shown.size > 10
+}
+
+const at_rest = "“Take your G from the refrigerator, please.”"
+
+fn caption_and_mouths(tab: BrowserTab) -> (Text, Int) {
+  (text_at(tab, ".hall figcaption"), tab.count(css(".mouth")))
+}
+
+test "on the welcome the hall rests, until a sample stands in for the mains" {
+  tab = open_the_page()
+  expect caption_and_mouths(tab) == (at_rest, 0)
+  expect blackboard(tab) == "piano | choir | translate(0 0)"
+  for (sample, place) in [("Too little power", 13), ("Too much", -12), ("Just right", 0)] {
+    tab.click(sample)
+    expect tab.count(css(".mouth")) == 7
+    expect blackboard(tab) == "piano | choir | translate(0 {place})"
+  }
+
+  choose_evening(tab, :saturday)
+  expect caption_and_mouths(tab) == ("♪ Tallis's Canon", 7)
+  expect sent.latest() == Scene { rehearsal: :saturday, is_hall_lit: true }
+}
+
+test "the singers rest during a pause" {
+  set_time_limit(120s)
+  tab = begin_monday()
+  pass_minutes(30)
+  expect caption_and_mouths(tab) == ("“You're flat, choir! We're sinking!”", 7)
+  tab.click("Pause")
+  expect caption_and_mouths(tab) == (at_rest, 0)
+}
+
+test "a dark hall says so during a pause too" {
+  set_time_limit(120s)
+  tab = begin_monday()
+  tab.type("Water gate", "0")
+  pass_minutes(10)
+  dark = "piano | choir? | The refrigerator has stopped, and so has the choir."
+  expect text_at(tab, ".blackboard text, .hall figcaption") == dark
+  tab.click("Pause")
+  expect text_at(tab, ".blackboard text, .hall figcaption") == dark
 }

@@ -1,7 +1,7 @@
 import test_tabs { css }
 import ../playing {
-  Silence, begin_monday, begin_monday_by_ear, line, open_the_page, pass_minutes, play_to_the_report,
-  text_at,
+  Silence, begin_evening, begin_monday, begin_monday_by_ear, line, open_the_page, pass_minutes,
+  play_to_the_report, text_at, work_the_gate,
 }
 import ../speaker { Loudspeaker }
 
@@ -105,4 +105,56 @@ test "the report comes even if the result can't be saved" {
   tab.set_storage_full(true)
   pass_minutes(60)
   expect tab.is_visible("The pianist would like a word.")
+}
+
+test "Wednesday and Saturday have their own rounds and reports, and Saturday is the last" {
+  set_time_limit(120s)
+  (evening, round, findings, ways_on) = each(
+    (
+      Evening.wednesday,
+      "♪ Dona Nobis Pacem",
+      "The town clock is 58.80 s slow | In tune for 33% of the hour | 12 power cuts",
+      "Play Wednesday again | On to Saturday",
+    ),
+    (
+      Evening.saturday,
+      "♪ Tallis's Canon",
+      "The town clock is 67.00 s slow | In tune for 28% of the hour | 11 power cuts",
+      "Play Saturday again",
+    ),
+  )
+
+  tab = begin_evening(evening)
+  expect text_at(tab, ".hall figcaption") == round
+  pass_minutes(60)
+  expect text_at(tab, ".report .stars") == "☆☆☆" and text_at(tab, ".finding h3") == findings
+  expect text_at(tab, ".onward button") == ways_on
+}
+
+test "the gate alone can win Monday's three stars" {
+  set_time_limit(120s)
+  tab = begin_monday()
+  work_the_gate(tab, [
+    (4, 64), (9, 56), (14, 68), (19, 74), (22, 62), (24, 56), (27, 70), (32, 56), (39, 80),
+    (40, 100), (45, 75), (46, 50), (50, 64), (55, 56),
+  ])
+
+  expect text_at(tab, ".report h2, .report .stars") == "Nobody noticed a thing. | ★★★"
+  expect text_at(tab, ".met h3")
+    == "The town clock is 1.22 s fast | In tune for 95% of the hour | Every street stayed lit"
+  expect tab.has_text(css(".clock"), "You generated 180,061 cycles")
+  expect tab.is_visible("The relays had nothing to do.")
+}
+
+test "a gate that's left at 80 wins the star for the lights, and one at 75 doesn't" {
+  set_time_limit(120s)
+  (gate, verdict, clock, lights) = each(
+    (80, "There will be talk in the shop. | ★☆☆", "354.94 s fast", "Every street stayed lit"),
+    (75, "The pianist would like a word. | ☆☆☆", "251.46 s fast", "1 power cut"),
+  )
+
+  tab = begin_monday()
+  work_the_gate(tab, [(0, gate)])
+  expect text_at(tab, ".report h2, .report .stars") == verdict
+  expect tab.is_visible("The town clock is {clock}") and tab.is_visible(lights)
 }
