@@ -1,6 +1,6 @@
 // For a second after a click or a tap changes the screen, another within 40 pixels does nothing.
 import random
-import test_tabs { BrowserTab, css, wait }
+import test_tabs { BrowserTab, wait }
 import ./playing {
   Device, Silence, begin_monday, look_at, open_the_page, pass_minutes, play_to_the_report, text_at,
   wait_out_the_change,

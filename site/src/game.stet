@@ -1,17 +1,11 @@
 // The page's state: which screen is up, the evening that's being played, and the moment that's
 // shown.
-import storage
+import ./pace
 import ./presses
 import ./rules/evenings { Evening }
 import ./rules/grid { Order }
-import ./rules/logbook { Logbook }
 import ./rules/session { Session }
-
-// An hour on the island takes three minutes.
-pub const ms_per_island_second = 50.0
-
-// A longer gap between frames than this is a stall, and the player isn't charged for it.
-const longest_frame_ms = 250.0
+import ./saving
 
 // A key or the pointer chooses a moment by this many seconds at a time.
 pub const moment_step = 10
@@ -33,11 +27,6 @@ pub var jumps = 0
 
 // A tea towel over the meters leaves only the sound to go by.
 pub var is_covered = false
-
-// The :unsent area is the one that outlasts a crash. Earlier versions of the page used the plain
-// one, so the logbook starts from what they left there.
-live earlier = storage.slot("logbook", Logbook {})
-pub live saved = storage.slot("logbook", @earlier.value, area: :unsent)
 
 // A practice's report is another screen than the real evening's.
 task note_each_screen {
@@ -96,31 +85,15 @@ pub fn close_gate() { set_gate(@island.hydro.setting - 2) }
 task run_the_evening {
   run while @phase == :playing
 
-  await keep_time(() => @session.is_over(), () => @session.run_for_a_second())
+  await pace.keep_time(() => @session.is_over(), () => @session.run_for_a_second())
   finish()
-}
-
-// Calls `tick` for each of the island's seconds, at the usual pace.
-fn keep_time(is_over: fn() -> Bool, tick: fn()) {
-  var last_frame = await Window.next_frame(), unspent_ms = 0.0
-  while not is_over() {
-    now = await Window.next_frame()
-    unspent_ms += min(now - last_frame, longest_frame_ms)
-    last_frame = now
-    while unspent_ms >= ms_per_island_second and not is_over() {
-      tick()
-      unspent_ms -= ms_per_island_second
-    }
-  }
 }
 
 fn finish() {
   @moment = evenings.seconds_long
   show_the_report()
   presses.wait_at_eight()
-  latest = @session.result() else return
-  evening = @island.evening
-  @saved.change(it => it.enter(evening, latest))
+  if @session.result() is some(latest) { saving.enter(@island.evening, latest) }
 }
 
 fn show_the_report() {
@@ -147,7 +120,7 @@ pub fn stop_listening() {
 task run_the_moment {
   run while @is_listening
 
-  await keep_time(() => @moment == evenings.seconds_long, () => { @moment += 1 })
+  await pace.keep_time(() => @moment == evenings.seconds_long, () => { @moment += 1 })
 
   // Time has run up to eight o'clock, so this is no jump, and the bell rings.
   @is_listening = false

@@ -1,8 +1,6 @@
 import random
-import test_tabs { TabStorageArea, css, wait }
-import ./playing {
-  Silence, begin_evening, begin_monday, load_the_page, open_the_page, pass_minutes, text_at,
-}
+import test_tabs { css }
+import ./playing { Silence, begin_evening, begin_monday, pass_minutes, text_at }
 import ./rules/grid { Grid }
 import ./rules/verdict { Verdict }
 import ./sent
@@ -11,30 +9,6 @@ import ./speaker { Loudspeaker }
 import ./views/words
 
 with test_tabs, Loudspeaker = Silence {}
-
-test "a minute on the island takes three seconds, however fast the screen is" {
-  tab = begin_monday()
-  tab.set_frame_rate(each(4, 7, 30, 60, 144))
-  wait(5700ms)
-  expect text_at(tab, "time") == "7:01"
-  wait(600ms)
-  expect text_at(tab, "time") == "7:02"
-}
-
-test "a stall costs the player only a quarter of a second, and isn't made up afterward" {
-  tab = begin_monday()
-
-  // Every frame is now a stall of a second, so it takes twelve of them to pass a minute.
-  tab.set_frame_rate(1)
-  wait(59s)
-  expect text_at(tab, "time") == "7:04"
-  wait(2s)
-  expect text_at(tab, "time") == "7:05"
-
-  tab.set_frame_rate(20)
-  wait(4s)
-  expect text_at(tab, "time") == "7:06"
-}
 
 test "a look at the meters isn't held against the next evening" {
   set_time_limit(120s)
@@ -94,43 +68,4 @@ test "the towel holds the clock's figure at the last mark, and changes nothing a
   expect tab.has_text(css(".clock"), "You generated {grid.clock.cycles().with_commas()} cycles")
   expect tab.count(css(".finding li")) == grid.outages.size
   expect tab.count(css(".met")) == Verdict.of(grid).stars()
-}
-
-test "two tabs that finish at the same moment both keep their results" {
-  set_time_limit(120s)
-  other = begin_evening(:wednesday, is_by_ear: true)
-  tab = begin_monday()
-  playing.keep_monday_for_two_stars(tab)
-  expect text_at(other, "time") == "8:00"
-  expect text_at(open_the_page(), ".best") == "★★☆ 88% in tune | ☆☆☆ 33% in tune, by ear"
-}
-
-test "a logbook that can't be read doesn't stop the game, or the next result from being kept" {
-  set_time_limit(120s)
-  too_many_stars = `{"best":{"monday":{"stars":4,"is_by_ear":true,"in_tune_percent":90}}}`
-  tab = open_the_page()
-  tab.store(each(TabStorageArea.local, :unsent), "logbook", each("scribbles", too_many_stars))
-  tab.reload()
-  tab.set_frame_rate(4)
-  expect tab.count(css(".evening")) == 3 and tab.count(css(".best")) == 0
-  tab.click("Play with the meters")
-  playing.keep_monday_for_two_stars(tab)
-  expect text_at(open_the_page(), ".best") == "★★☆ 88% in tune"
-  expect tab.stored(:unsent, "logbook")
-    == `{"best":{"monday":{"stars":2,"is_by_ear":false,"in_tune_percent":88}}}`
-}
-
-test "the stars that an earlier version of the page saved are kept beside new ones" {
-  set_time_limit(120s)
-  old_text = `{"best":{"saturday":{"stars":3,"is_by_ear":true,"in_tune_percent":90}}}`
-  tab = test_tabs.open_blank_tab()
-  tab.store(:local, "logbook", old_text)
-  load_the_page(tab)
-  expect text_at(tab, ".best") == "★★★ 90% in tune, by ear"
-  tab.click("Play with the meters")
-  playing.keep_monday_for_two_stars(tab)
-  expect text_at(open_the_page(), ".best") == "★★☆ 88% in tune | ★★★ 90% in tune, by ear"
-
-  // After a rollback, that version still finds its own.
-  expect tab.stored(:local, "logbook") == old_text
 }

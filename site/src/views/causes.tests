@@ -1,4 +1,4 @@
-import test_tabs { BrowserTab, css }
+import test_tabs { css }
 import ../playing {
   Silence, along_the_plot, begin_evening, begin_monday, diesel_report, idle_report, line,
   pass_minutes, text_at,

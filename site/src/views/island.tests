@@ -1,4 +1,4 @@
-import test_tabs { BrowserTab, css, open_tab, wait }
+import test_tabs { BrowserTab, css, wait }
 import ../playing {
   Silence, begin_monday, begin_monday_by_ear, open_the_page, pass_minutes, play_to_the_report,
   text_at,

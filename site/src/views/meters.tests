@@ -1,7 +1,5 @@
-import test_tabs { BrowserTab, css }
-import ../playing {
-  Silence, begin_monday, begin_monday_by_ear, open_the_page, pass_minutes, text_at,
-}
+import test_tabs { css }
+import ../playing { Silence, begin_monday, begin_monday_by_ear, pass_minutes, text_at }
 import ../speaker { Loudspeaker }
 
 with test_tabs, Loudspeaker = Silence {}

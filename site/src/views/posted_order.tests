@@ -1,4 +1,4 @@
-import test_tabs { BrowserTab, css, open_blank_tab, wait }
+import test_tabs { BrowserTab, css, wait }
 import ../playing { Device, Silence, begin_monday, begin_monday_by_ear, pass_minutes, text_at }
 import ../speaker { Loudspeaker }
 

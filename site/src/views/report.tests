@@ -1,7 +1,7 @@
 import test_tabs { css }
 import ../playing {
-  Silence, begin_evening, begin_monday, begin_monday_by_ear, line, open_the_page, pass_minutes,
-  play_to_the_report, text_at, work_the_gate,
+  Silence, begin_evening, begin_monday, begin_monday_by_ear, line, pass_minutes, play_to_the_report,
+  text_at, work_the_gate,
 }
 import ../speaker { Loudspeaker }
 

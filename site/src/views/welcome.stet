@@ -2,6 +2,7 @@
 import icons { Icon }
 import ../game
 import ../rules/evenings { Evening }
+import ../saving
 import ../speaker { Loudspeaker, Sample }
 import ./stars { Stars }
 
@@ -59,7 +60,7 @@ view EveningCard(evening: Evening) {
   >
     <b>{evening.day}</b>
     <span>{evening.title}</span>
-    if game.saved.value.best_for(evening) is some(best) {
+    if saving.best_for(evening) is some(best) {
       <small class="best">
         <Stars won={best.stars}/>
         " {best.in_tune_percent}% in tune"
