@@ -1,6 +1,7 @@
 import ./game
 import ./keys
 import ./speaker { Loudspeaker }
+import ./towel
 import ./views/chart { Chart }
 import ./views/controls { Controls }
 import ./views/hall { Hall }
@@ -25,7 +26,7 @@ view Page() {
     match game.phase {
       :welcome => <Welcome/>
       :playing | :paused => {
-        <Chart grid={game.island} shows_trace={not game.is_covered}/>
+        <Chart grid={game.island} shows_trace={not towel.is_down}/>
         <div class="desk"><Meters/><Controls/><PostedOrder/></div>
       }
       :report => <Report played={game.played}/>

@@ -1,14 +1,13 @@
 // The page's state: which screen is up, the evening that's being played, and the moment that's
 // shown.
+import ./moment
 import ./pace
 import ./presses
 import ./rules/evenings { Evening }
 import ./rules/grid { Order }
 import ./rules/session { Session }
 import ./saving
-
-// A key or the pointer chooses a moment by this many seconds at a time.
-pub const moment_step = 10
+import ./towel
 
 pub type Phase = welcome | playing | paused | report
 
@@ -16,17 +15,7 @@ pub var phase = Phase.welcome
 pub var session = Session(:monday, is_by_ear: false)
 pub live played = @session.current()
 
-// This is the second that a report is looking back at.
-pub var moment = evenings.seconds_long
-pub live island = if @phase == :report { @played.at(@moment) } else { @played.grid }
-
-pub var is_listening = false
-
-// This counts the breaks in the island's time, so that the sound can tell them from time passing.
-pub var jumps = 0
-
-// A tea towel over the meters leaves only the sound to go by.
-pub var is_covered = false
+pub live island = if @phase == :report { @played.at(moment.second) } else { @played.grid }
 
 // A practice's report is another screen than the real evening's.
 task note_each_screen {
@@ -36,15 +25,15 @@ task note_each_screen {
 }
 
 pub fn choose(evening: Evening) {
-  stop_listening()
+  moment.stop_listening()
   @session = Session(evening, is_by_ear: false)
-  @is_covered = false
+  towel.lift()
   @phase = :welcome
 }
 
 pub fn begin(is_by_ear: Bool) {
   @session = Session(@island.evening, is_by_ear)
-  @is_covered = is_by_ear
+  if is_by_ear { towel.lower() } else { towel.lift() }
   @phase = :playing
 }
 
@@ -62,13 +51,13 @@ task pause_when_hidden {
     await Window.wait_for(["visibilitychange"])
     if not Window.is_visible() {
       pause()
-      stop_listening()
+      moment.stop_listening()
     }
   }
 }
 
 pub fn move_towel() {
-  @is_covered = not @is_covered
+  if towel.is_down { towel.lift() } else { towel.lower() }
   @session.note_a_look()
 }
 
@@ -90,46 +79,21 @@ task run_the_evening {
 }
 
 fn finish() {
-  @moment = evenings.seconds_long
+  moment.arrive_at_eight()
   show_the_report()
   presses.wait_at_eight()
   if @session.result() is some(latest) { saving.enter(@island.evening, latest) }
 }
 
 fn show_the_report() {
-  @is_covered = false
+  towel.lift()
   @phase = :report
 }
 
-pub fn look_at(second: Int) {
-  @moment = second.clamp(0, evenings.seconds_long)
-  @jumps += 1
-  if @moment == evenings.seconds_long { stop_listening() }
-}
-
-pub fn start_listening() {
-  if @moment == evenings.seconds_long { look_at(0) }
-  @is_listening = true
-}
-
-pub fn stop_listening() {
-  if @is_listening { @jumps += 1 }
-  @is_listening = false
-}
-
-task run_the_moment {
-  run while @is_listening
-
-  await pace.keep_time(() => @moment == evenings.seconds_long, () => { @moment += 1 })
-
-  // Time has run up to eight o'clock, so this is no jump, and the bell rings.
-  @is_listening = false
-}
-
 pub fn take_over(is_by_ear: Bool) {
-  stop_listening()
-  @session.take_over(@moment)
-  @is_covered = is_by_ear
+  moment.stop_listening()
+  @session.take_over(moment.second)
+  if is_by_ear { towel.lower() } else { towel.lift() }
   @phase = :playing
 }
 
@@ -141,5 +105,5 @@ pub fn give_up_the_practice() {
 
 pub fn back_to_the_real_evening() {
   @session.back_to_the_real_evening()
-  look_at(evenings.seconds_long)
+  moment.look_at(evenings.seconds_long)
 }

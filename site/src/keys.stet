@@ -1,6 +1,7 @@
 // The keyboard. One list feeds both the keys of play and the sheet that explains them.
 import widgets/shortcuts { Command }
 import ./game { Phase }
+import ./moment
 import ./rules/protection { Street }
 import ./speaker
 
@@ -62,8 +63,8 @@ pub fn press(event: KeyEvent) {
     :close_gate => game.close_gate()
     // An arrow that was winding the gate at eight o'clock mustn't carry the moment off.
     :earlier | :later if @pressed_on != :report => {}
-    :earlier => game.look_at(game.moment - game.moment_step)
-    :later => game.look_at(game.moment + game.moment_step)
+    :earlier => moment.look_at(moment.second - moment.step)
+    :later => moment.look_at(moment.second + moment.step)
     // Holding a key keeps winding the gate, but mustn't rattle a switch.
     _ if event.repeat => {}
     :diesel => game.give(:switch_diesel)

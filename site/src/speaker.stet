@@ -1,5 +1,6 @@
 // Decides what's to be heard, and sends that to the loudspeaker.
 import ./game
+import ./moment
 import ./sound/scene { Scene }
 
 // This is a port so that tests can listen in.
@@ -30,11 +31,11 @@ pub live seen = match game.phase {
   :playing | :report => Scene.of(game.island)
 }
 
-live is_quiet = game.phase == :report and not game.is_listening
+live is_quiet = game.phase == :report and not moment.is_listening
 
 live heard = Scene {
   ..if @is_quiet { Scene { is_over: @seen.is_over } } else { @seen },
-  jumps: game.jumps,
+  jumps: moment.jumps,
 }
 
 pub fn start_or_stop(chosen: Sample) {
@@ -52,7 +53,7 @@ pub fn carry_on() {
 
 pub fn listen_or_stop() {
   Loudspeaker.switch_on()
-  if game.is_listening { game.stop_listening() } else { game.start_listening() }
+  if moment.is_listening { moment.stop_listening() } else { moment.start_listening() }
 }
 
 pub fn mute_or_unmute() { @is_muted = not @is_muted }

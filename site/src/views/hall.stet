@@ -5,6 +5,7 @@ import ../rules/verdict { Tuning }
 import ../sound/scene { Scene }
 import ../sound/songs { Part, Vowel }
 import ../speaker
+import ../towel
 import ./furniture { Piano, Refrigerator, Walls }
 import ./singers { Figure }
 
@@ -16,7 +17,7 @@ pub view Hall() {
   live tuning = verdict.tuning(@frequency)
 
   // Someone who's playing by ear can see that the choir is unhappy, but not which way it has gone.
-  live cents = if game.is_covered { 0 } else { shown_cents(@frequency) }
+  live cents = if towel.is_down { 0 } else { shown_cents(@frequency) }
 
   // The mains have a pitch even when nobody is singing. Only the welcome's samples stand in for it.
   live chalked =
@@ -30,7 +31,7 @@ pub view Hall() {
       aria-label="The choir in the hall, between the refrigerator and the piano"
     >
       <Walls/>
-      <Blackboard cents={@chalked} shows_choir={not game.is_covered and not @is_dark}/>
+      <Blackboard cents={@chalked} shows_choir={not towel.is_down and not @is_dark}/>
       <Refrigerator is_humming={@seen.is_hall_lit}/>
       <Piano is_playing={@is_rehearsing} is_glaring={@tuning != :in_tune}/>
       for singer in singers.choir {
@@ -54,7 +55,7 @@ pub view Hall() {
       } else if @tuning == :in_tune {
         "♪ {songs.round_for(game.island.evening).title}"
       } else {
-        {complaint(@tuning, game.is_covered)}
+        {complaint(@tuning, towel.is_down)}
       }
     </figcaption>
   </figure>

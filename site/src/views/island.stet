@@ -2,6 +2,7 @@
 import ../game
 import ../rules/evenings
 import ../rules/reading { Reading }
+import ../towel
 import ./clock_face { ClockFace }
 import ./scenery { Scenery }
 import ./streets { Streets }
@@ -32,7 +33,7 @@ pub view Island() {
     </svg>
     <figcaption>
       // The running figure's drift would tell flat from sharp, as well as any meter.
-      if game.is_covered {
+      if towel.is_down {
         noted = Reading.of(game.island)
         "At {words.time_of_day(noted.second)} the town clock was "
         <b>{words.clock_error(noted.error_ms)}</b>

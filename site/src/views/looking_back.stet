@@ -2,6 +2,7 @@
 import icons { Icon }
 import widgets/shortcuts { KeyCaps }
 import ../game
+import ../moment
 import ../rules/diesel { Diesel }
 import ../speaker { Loudspeaker }
 import ./controls
@@ -16,13 +17,13 @@ fn take_over(is_by_ear: Bool) {
 pub view LookingBack() {
   <section class="panel looking-back" aria-label="Looking back">
     <header>
-      <h3 class="moment">{words.time_to_the_second(game.moment)}</h3>
+      <h3 class="moment">{words.time_to_the_second(moment.second)}</h3>
       <p class="hint">
         "Choose a moment on the strip" <KeyCaps keys="left"/><KeyCaps keys="right"/>
       </p>
       <div class="actions">
         <button class="listen" aria-keyshortcuts="L" on.click={speaker.listen_or_stop()}>
-          if game.is_listening {
+          if moment.is_listening {
             <Icon name={icons.square}/>"Stop listening"
           } else {
             <Icon name={icons.headphones}/>"Listen from here"

@@ -4,6 +4,7 @@ import ../game
 import ../rules/mains
 import ../rules/protection { Street }
 import ../rules/verdict
+import ../towel
 import ./words
 
 const lowest = 45 * mains.hertz
@@ -13,8 +14,8 @@ const degrees_per_hertz = 9.0
 pub view Meters() {
   live island = game.island
 
-  <section class="panel meters" class.towel={game.is_covered} aria-label="Meters">
-    if game.is_covered {
+  <section class="panel meters" class.towel={towel.is_down} aria-label="Meters">
+    if towel.is_down {
       <p class="motto">
         <span>"If the choir sinks,"</span>" "<span>"give it water."</span>
         <br/>
@@ -28,7 +29,7 @@ pub view Meters() {
       </dl>
     }
     <button class="small" on.click={game.move_towel()}>
-      if game.is_covered {
+      if towel.is_down {
         <Icon name={icons.eye}/>"Lift the tea towel"
       } else {
         <Icon name={icons.ear}/>"Cover the meters"

@@ -1,5 +1,6 @@
 // A report's strip, on which a moment can be chosen.
-import ../game { moment_step }
+import ../game
+import ../moment
 import ../rules/evenings
 import ../rules/recording { Recording }
 import ./causes { CausesKey, Power, Switches, Unannounced }
@@ -17,19 +18,19 @@ pub view Strip(played: Recording) {
         <Power played={played}/>
         <Switches causes={played.causes}/>
         <Pen
-          second={game.moment}
+          second={moment.second}
           class="handle"
           role="slider"
           tabindex="0"
           aria-label="The moment"
           aria-valuemin="0"
           aria-valuemax={evenings.seconds_long}
-          aria-valuenow={game.moment}
-          aria-valuetext={words.time_to_the_second(game.moment)}
+          aria-valuenow={moment.second}
+          aria-valuetext={words.time_to_the_second(moment.second)}
         />
       </div>
-      <Diary evening={played.grid.evening} second={game.moment}/>
-      <Unannounced evening={played.grid.evening} second={game.moment}/>
+      <Diary evening={played.grid.evening} second={moment.second}/>
+      <Unannounced evening={played.grid.evening} second={moment.second}/>
     </Scrubber>
     <Key has_faint_line={@behind is not none}><CausesKey/></Key>
   </Paper>
@@ -58,7 +59,7 @@ view Scrubber(children: view()) {
     if event.touch and held.chosen is none and not is_along and not is_tap { return }
 
     second = nearest_moment(event.x / event.width)
-    if held.chosen != second { game.look_at(second) }
+    if held.chosen != second { moment.look_at(second) }
     @drag = if is_lifted { none } else { Drag { ..held, chosen: second } }
   }
 
@@ -75,8 +76,8 @@ view Scrubber(children: view()) {
 
 // A drag may go past either end of the hour.
 fn nearest_moment(share: F64) -> Int {
-  steps = evenings.seconds_long / moment_step
-  (share * F64(steps)).round().to_int_clamped(0, steps) * moment_step
+  steps = evenings.seconds_long / moment.step
+  (share * F64(steps)).round().to_int_clamped(0, steps) * moment.step
 }
 
 expect [-50.0, 4.9, 5.1, 964.0, 3596.0, 4000.0].map(second => nearest_moment(second / 3600.0))
