@@ -1,12 +1,13 @@
-// The page's state: which screen is up, the evening that's being played, and the moment that's
-// shown.
+// Which screen is up and what's being played, and every way from one screen to another.
 import ./moment
 import ./pace
 import ./presses
 import ./rules/evenings { Evening }
 import ./rules/grid { Order }
 import ./rules/session { Session }
+import ./samples
 import ./saving
+import ./speaker { Loudspeaker }
 import ./towel
 
 pub type Phase = welcome | playing | paused | report
@@ -14,7 +15,6 @@ pub type Phase = welcome | playing | paused | report
 pub var phase = Phase.welcome
 pub var session = Session(:monday, is_by_ear: false)
 pub live played = @session.current()
-
 pub live island = if @phase == :report { @played.at(moment.second) } else { @played.grid }
 
 // A practice's report is another screen than the real evening's.
@@ -32,28 +32,22 @@ pub fn choose(evening: Evening) {
 }
 
 pub fn begin(is_by_ear: Bool) {
+  samples.stop()
   @session = Session(@island.evening, is_by_ear)
+  start_play(is_by_ear)
+}
+
+pub fn take_over(is_by_ear: Bool) {
+  moment.stop_listening()
+  @session.take_over(moment.second)
+  start_play(is_by_ear)
+}
+
+fn start_play(is_by_ear: Bool) {
+  Loudspeaker.switch_on()
   if is_by_ear { towel.lower() } else { towel.lift() }
   @phase = :playing
-}
-
-pub fn pause() {
-  if @phase == :playing { @phase = :paused }
-}
-
-pub fn resume() {
-  if @phase == :paused { @phase = :playing }
-}
-
-// A hidden tab gets no frames, so the choir would sing on while the island stood still.
-task pause_when_hidden {
-  loop {
-    await Window.wait_for(["visibilitychange"])
-    if not Window.is_visible() {
-      pause()
-      moment.stop_listening()
-    }
-  }
+  Window.scroll_to("top")
 }
 
 pub fn move_towel() {
@@ -70,6 +64,27 @@ pub fn set_gate(percent: Int) { give(:set_gate(percent.clamp(0, 100))) }
 pub fn open_gate() { set_gate(@island.hydro.setting + 2) }
 
 pub fn close_gate() { set_gate(@island.hydro.setting - 2) }
+
+pub fn pause() {
+  if @phase == :playing { @phase = :paused }
+}
+
+pub fn carry_on() {
+  // A phone may have stopped the sound while the page was out of sight.
+  Loudspeaker.switch_on()
+  if @phase == :paused { @phase = :playing }
+}
+
+// A hidden tab gets no frames, so the choir would sing on while the island stood still.
+task pause_when_hidden {
+  loop {
+    await Window.wait_for(["visibilitychange"])
+    if not Window.is_visible() {
+      pause()
+      moment.stop_listening()
+    }
+  }
+}
 
 task run_the_evening {
   run while @phase == :playing
@@ -88,13 +103,6 @@ fn finish() {
 fn show_the_report() {
   towel.lift()
   @phase = :report
-}
-
-pub fn take_over(is_by_ear: Bool) {
-  moment.stop_listening()
-  @session.take_over(moment.second)
-  if is_by_ear { towel.lower() } else { towel.lift() }
-  @phase = :playing
 }
 
 // The moment is still the one that the practice was taken over at.

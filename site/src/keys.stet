@@ -71,9 +71,9 @@ pub fn press(event: KeyEvent) {
     :heaters => game.give(:switch_heaters)
     :put_back(street) => game.give(:put_back(street))
     :towel => game.move_towel()
-    :listen => speaker.listen_or_stop()
+    :listen => moment.listen_or_stop()
     :mute => speaker.mute_or_unmute()
-    :pause if game.phase == :paused => speaker.carry_on()
+    :pause if game.phase == :paused => game.carry_on()
     :pause => game.pause()
   }
 }

@@ -1,6 +1,7 @@
 // The moment that a report is looking back at, and listening on from there.
 import ./pace
 import ./rules/evenings
+import ./speaker { Loudspeaker }
 
 // A key or the pointer chooses a moment by this many seconds at a time.
 pub const step = 10
@@ -21,7 +22,12 @@ pub fn look_at(chosen: Int) {
   if @second == evenings.seconds_long { stop_listening() }
 }
 
-pub fn start_listening() {
+pub fn listen_or_stop() {
+  Loudspeaker.switch_on()
+  if @is_listening { stop_listening() } else { start_listening() }
+}
+
+fn start_listening() {
   if @second == evenings.seconds_long { look_at(0) }
   @is_listening = true
 }

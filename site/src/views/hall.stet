@@ -4,13 +4,13 @@ import ../rules/mains
 import ../rules/verdict { Tuning }
 import ../sound/scene { Scene }
 import ../sound/songs { Part, Vowel }
-import ../speaker
+import ../soundtrack
 import ../towel
 import ./furniture { Piano, Refrigerator, Walls }
 import ./singers { Figure }
 
 pub view Hall() {
-  live seen = speaker.seen
+  live seen = soundtrack.seen
   live is_rehearsing = @seen.rehearsal is not none
   live is_dark = not game.island.is_lit(:hall)
   live frequency = (@seen.pitch * F64(mains.nominal)).round().to_int_clamped()

@@ -4,15 +4,8 @@ import widgets/shortcuts { KeyCaps }
 import ../game
 import ../moment
 import ../rules/diesel { Diesel }
-import ../speaker { Loudspeaker }
 import ./controls
 import ./words
-
-fn take_over(is_by_ear: Bool) {
-  Loudspeaker.switch_on()
-  game.take_over(is_by_ear)
-  Window.scroll_to("top")
-}
 
 pub view LookingBack() {
   <section class="panel looking-back" aria-label="Looking back">
@@ -22,7 +15,7 @@ pub view LookingBack() {
         "Choose a moment on the strip" <KeyCaps keys="left"/><KeyCaps keys="right"/>
       </p>
       <div class="actions">
-        <button class="listen" aria-keyshortcuts="L" on.click={speaker.listen_or_stop()}>
+        <button class="listen" aria-keyshortcuts="L" on.click={moment.listen_or_stop()}>
           if moment.is_listening {
             <Icon name={icons.square}/>"Stop listening"
           } else {
@@ -30,10 +23,10 @@ pub view LookingBack() {
           }
         </button>
         <KeyCaps keys="l"/>
-        <button disabled={game.island.is_over()} on.click={take_over(is_by_ear: false)}>
+        <button disabled={game.island.is_over()} on.click={game.take_over(is_by_ear: false)}>
           <Icon name={icons.gauge}/>"Take over with the meters"
         </button>
-        <button disabled={game.island.is_over()} on.click={take_over(is_by_ear: true)}>
+        <button disabled={game.island.is_over()} on.click={game.take_over(is_by_ear: true)}>
           <Icon name={icons.ear}/>"Take over by ear"
         </button>
       </div>

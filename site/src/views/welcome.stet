@@ -2,16 +2,9 @@
 import icons { Icon }
 import ../game
 import ../rules/evenings { Evening }
+import ../samples { Sample }
 import ../saving
-import ../speaker { Loudspeaker, Sample }
 import ./stars { Stars }
-
-fn begin(is_by_ear: Bool) {
-  Loudspeaker.switch_on()
-  speaker.stop_sample()
-  game.begin(is_by_ear)
-  Window.scroll_to("top")
-}
 
 pub view Welcome() {
   <div class="welcome">
@@ -28,7 +21,7 @@ pub view Welcome() {
       <div class="samples" role="group" aria-label="Have a listen">
         <span><Icon name={icons.headphones}/>"Have a listen"</span>
         for sample in Sample.all {
-          <button aria-pressed={speaker.sample == sample} on.click={speaker.start_or_stop(sample)}>
+          <button aria-pressed={samples.playing == sample} on.click={samples.start_or_stop(sample)}>
             {sample.label}
           </button>
         }
@@ -40,10 +33,10 @@ pub view Welcome() {
       </div>
       <p class="advice">{evenings.advice(game.island.evening)}</p>
       <div class="begin">
-        <button class="primary" on.click={begin(is_by_ear: true)}>
+        <button class="primary" on.click={game.begin(is_by_ear: true)}>
           <Icon name={icons.ear}/>"Play by ear"
         </button>
-        <button on.click={begin(is_by_ear: false)}>
+        <button on.click={game.begin(is_by_ear: false)}>
           <Icon name={icons.gauge}/>"Play with the meters"
         </button>
         <small>"The hour takes three minutes."</small>

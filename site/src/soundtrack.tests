@@ -3,6 +3,7 @@ import ./playing { Silence, begin_monday, open_the_page, pass_minutes }
 import ./rules/grid { Grid }
 import ./sent
 import ./sound/scene { Scene }
+import ./speaker { Loudspeaker }
 
 with test_tabs, Loudspeaker = Silence {}
 
