@@ -3,7 +3,7 @@ import ./moment
 import ./pace
 import ./presses
 import ./rules/evenings { Evening }
-import ./rules/grid { Order }
+import ./rules/grid { Move }
 import ./rules/session { Session }
 import ./samples
 import ./saving
@@ -55,11 +55,11 @@ pub fn move_towel() {
   @session.note_a_look()
 }
 
-pub fn give(order: Order) {
-  if @phase == :playing { @session.obey(order) }
+pub fn make_move(move: Move) {
+  if @phase == :playing { @session.make_move(move) }
 }
 
-pub fn set_gate(percent: Int) { give(:set_gate(percent.clamp(0, 100))) }
+pub fn set_gate(percent: Int) { make_move(:set_gate(percent.clamp(0, 100))) }
 
 pub fn open_gate() { set_gate(@island.hydro.setting + 2) }
 

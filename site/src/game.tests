@@ -28,22 +28,22 @@ test "the towel holds the clock's figure at the last mark, and changes nothing a
   var dice = random.new(Int(evening))
   tab = begin_evening(evening, is_by_ear: is_by_ear)
 
-  // This grid gets the same orders, and knows nothing of the towel.
+  // This grid gets the same moves, and knows nothing of the towel.
   var grid = Grid(evening), is_down = is_by_ear, noted = ""
   for minute in 0..60 {
     match dice.below(8) {
       0 => {
         tab.press("d")
-        grid.obey(:switch_diesel)
+        grid.make_move(:switch_diesel)
       }
       1 => {
         tab.press("h")
-        grid.obey(:switch_heaters)
+        grid.make_move(:switch_heaters)
       }
       2 | 3 => {
         percent = dice.below(101)
         tab.type("Water gate", "{percent}")
-        grid.obey(:set_gate(percent))
+        grid.make_move(:set_gate(percent))
       }
       4 | 5 => {
         tab.press("t")

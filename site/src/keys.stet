@@ -5,7 +5,8 @@ import ./moment
 import ./rules/protection { Street }
 import ./speaker
 
-pub type Move =
+// This is all that a key can do. Only the first five are moves.
+pub type Shortcut =
   | open_gate
   | close_gate
   | diesel
@@ -18,7 +19,7 @@ pub type Move =
   | later
   | listen
 
-pub const commands: List<Command<Move>> = [
+pub const commands: List<Command<Shortcut>> = [
   Command { id: :open_gate, label: "Open the gate a little", keys: "right" },
   Command { id: :close_gate, label: "Close the gate a little", keys: "left" },
   Command { id: :diesel, label: "Start or stop the diesel", keys: "d" },
@@ -29,11 +30,11 @@ pub const commands: List<Command<Move>> = [
 ] + Street.all.map(put_back_command)
 
 // A street's key is its number on the notice.
-pub fn put_back_command(street: Street) -> Command<Move> {
+pub fn put_back_command(street: Street) -> Command<Shortcut> {
   Command { id: :put_back(street), label: "Put back {street.title}", keys: "{Int(street) + 1}" }
 }
 
-const report_commands: List<Command<Move>> = [
+const report_commands: List<Command<Shortcut>> = [
   Command { id: :earlier, label: "Look ten seconds earlier", keys: "left" },
   Command { id: :later, label: "Look ten seconds later", keys: "right" },
   Command { id: :listen, label: "Listen from here, or stop", keys: "l" },
@@ -44,7 +45,7 @@ var listener = shortcuts.Listener()
 // This is the screen that was up when the latest key went down.
 var pressed_on = Phase.welcome
 
-table works_on(phase: Phase, move: Move) -> Bool {
+table works_on(phase: Phase, shortcut: Shortcut) -> Bool {
   :report  | :earlier or :later or :listen => true
   _        | :earlier or :later or :listen => false
   :playing | _                             => true
@@ -57,8 +58,8 @@ table works_on(phase: Phase, move: Move) -> Bool {
 pub fn press(event: KeyEvent) {
   if not event.repeat { @pressed_on = game.phase }
   working = (commands + report_commands).filter(it => works_on(game.phase, it.id))
-  move = @listener.press(event, working) else return
-  match move {
+  shortcut = @listener.press(event, working) else return
+  match shortcut {
     :open_gate => game.open_gate()
     :close_gate => game.close_gate()
     // An arrow that was winding the gate at eight o'clock mustn't carry the moment off.
@@ -67,9 +68,9 @@ pub fn press(event: KeyEvent) {
     :later => moment.look_at(moment.second + moment.step)
     // Holding a key keeps winding the gate, but mustn't rattle a switch.
     _ if event.repeat => {}
-    :diesel => game.give(:switch_diesel)
-    :heaters => game.give(:switch_heaters)
-    :put_back(street) => game.give(:put_back(street))
+    :diesel => game.make_move(:switch_diesel)
+    :heaters => game.make_move(:switch_heaters)
+    :put_back(street) => game.make_move(:put_back(street))
     :towel => game.move_towel()
     :listen => moment.listen_or_stop()
     :mute => speaker.mute_or_unmute()

@@ -28,7 +28,7 @@ test "by ear, the loudspeaker is told of every frame of an evening, up to the cl
   pass_minutes(60)
 
   var grid = Grid(:monday), expected = List<Scene>()
-  grid.obey(:switch_diesel)
+  grid.make_move(:switch_diesel)
   while not grid.is_over() {
     for _ in 0..5 { grid.run_for_a_second() }
     expected.push(Scene.of(grid))

@@ -12,7 +12,7 @@ import ./protection { Protection, Street }
 const first_gate = 56
 
 // These are all the things that the player can do to the grid.
-pub type Order = set_gate(Percent) | switch_diesel | switch_heaters | put_back(Street)
+pub type Move = set_gate(Percent) | switch_diesel | switch_heaters | put_back(Street)
 
 pub data Outage { street: Street, from: Int, until: Int? = none }
 
@@ -73,7 +73,7 @@ pub type Grid {
       @outages[i].street == before.street and @outages[i].from == before.from
     }
   }
-  // No order makes or loses any water, fuel or heat, or changes the supply at a stroke.
+  // No move makes or loses any water, fuel or heat, or changes the supply at a stroke.
   claim every method except [run_for_a_second] {
     @hydro.pond_joules == old @hydro.pond_joules
       and @diesel.fuel_seconds == old @diesel.fuel_seconds
@@ -175,42 +175,42 @@ pub fn Grid.extremes(self) -> (Int, Int) {
   (min(@trace.min() else @frequency, @frequency), max(@trace.max() else @frequency, @frequency))
 }
 
-pub fn Grid.obey(edit self, order: Order) {
+pub fn Grid.make_move(edit self, move: Move) {
   claim never panics
 
-  // Each order works its own control, and no other. The diesel always starts from cold, and the
+  // Each move works its own control, and no other. The diesel always starts from cold, and the
   // heaters won't wait once they're a second more than seven minutes behind.
-  claim @hydro.setting == if order is :set_gate(setting) { setting } else { old @hydro.setting }
-  claim @diesel.engine == match order {
+  claim @hydro.setting == if move is :set_gate(setting) { setting } else { old @hydro.setting }
+  claim @diesel.engine == match move {
     :switch_diesel if old @diesel.engine == :stopped and @diesel.fuel_seconds > 0 => :warming(240)
     :switch_diesel => :stopped
     else => old @diesel.engine
   }
 
-  claim @heaters.is_postponed == match order {
+  claim @heaters.is_postponed == match move {
     :switch_heaters => not old @heaters.is_postponed and @heaters.owed_joules < 18_000 * 421
     else => old @heaters.is_postponed
   }
 
   // The last street out is put back at once on mains of 49.5 Hz or more, and the minute starts
-  // again. Any other attempt leaves no mark, and no other order touches the relays or the log.
+  // again. Any other attempt leaves no mark, and no other move touches the relays or the log.
   claim every street: Street {
-    @is_lit(street) == ((old self).is_lit(street) or (old self).is_put_back_by(order, street))
+    @is_lit(street) == ((old self).is_lit(street) or (old self).is_put_back_by(move, street))
   }
 
-  spec is_any_put_back = any street: Street { (old self).is_put_back_by(order, street) }
+  spec is_any_put_back = any street: Street { (old self).is_put_back_by(move, street) }
   claim if is_any_put_back { @protection.steady_seconds == 0 }
   claim if not is_any_put_back { @protection == old @protection and @outages == old @outages }
-  claim if order is :put_back(_) and not is_any_put_back { self == old self }
+  claim if move is :put_back(_) and not is_any_put_back { self == old self }
 
   // That street's cut ends at this second, and the log is otherwise as it was.
   claim @outages.size == old @outages.size
   claim every i, before in old @outages {
-    ends_now = before.until is none and (old self).is_put_back_by(order, before.street)
+    ends_now = before.until is none and (old self).is_put_back_by(move, before.street)
     @outages[i].until == if ends_now { some(@trace.size) } else { before.until }
   }
 
-  match order {
+  match move {
     :set_gate(setting) => @hydro.set_gate(setting)
     :switch_diesel => @diesel.start_or_stop()
     :switch_heaters => @heaters.postpone_or_release()
@@ -221,8 +221,8 @@ pub fn Grid.obey(edit self, order: Order) {
   }
 }
 
-spec fn Grid.is_put_back_by(self, order: Order, street: Street) -> Bool {
-  order == :put_back(street)
+spec fn Grid.is_put_back_by(self, move: Move, street: Street) -> Bool {
+  move == :put_back(street)
     and @frequency >= 49_500_000
     and not @is_lit(street)
     and @is_lit_beyond(street)

@@ -18,14 +18,14 @@ test "the first kettle pulls the pitch down, and the clock falls behind" {
 
 test "postponing the heaters, or running the diesel, sends the pitch up" {
   var grid = Grid(:monday)
-  grid.obey(each(Order.switch_heaters, Order.switch_diesel))
+  grid.make_move(each(Move.switch_heaters, Move.switch_diesel))
   run_until(edit grid, 400)
   expect grid.frequency > 51_000_000
 }
 
 test "with the gate shut the streets go out one by one, and the clock still counts" {
   var grid = Grid(:monday), cut = List<Street>()
-  grid.obey(:set_gate(0))
+  grid.make_move(:set_gate(0))
   while not grid.is_over() {
     grid.run_for_a_second()
     cut.append(
@@ -37,10 +37,10 @@ test "with the gate shut the streets go out one by one, and the clock still coun
   expect grid.clock.cycles() == grid.trace.sum() / 1_000_000
 }
 
-test "no run of orders stops an evening short" (evening: Evening, orders: List<(Order, u8)>) {
+test "no run of moves stops an evening short" (evening: Evening, moves: List<(Move, u8)>) {
   var grid = Grid(evening)
-  for (order, seconds) in orders {
-    grid.obey(order)
+  for (move, seconds) in moves {
+    grid.make_move(move)
     run_until(edit grid, min(grid.second() + seconds, 3600))
     expect grid.supply() >= 0 and grid.demand() > 0
   }
@@ -49,7 +49,7 @@ test "no run of orders stops an evening short" (evening: Evening, orders: List<(
 test "the log has an outage for just the seconds that a street was dark" {
   var grid = Grid(:monday), dark = List<(Int, Street)>()
   while not grid.is_over() {
-    grid.obey(:set_gate(if grid.second() % 900 < 300 { 10 } else { 75 }))
+    grid.make_move(:set_gate(if grid.second() % 900 < 300 { 10 } else { 75 }))
     grid.run_for_a_second()
     for street in Street.all {
       if not grid.is_lit(street) { dark.push((grid.second(), street)) }
@@ -75,7 +75,7 @@ test "a street that's put back draws from that second, and can be cut off again"
   var grid = Grid(:monday)
   run_until(edit grid, 1500)
   before = copy grid
-  grid.obey(:put_back(:quarry))
+  grid.make_move(:put_back(:quarry))
   expect grid.is_lit(:quarry) and grid.frequency == before.frequency
   expect grid.demand() == mains.drawn_at(grid.frequency, 56_000)
   expect grid.outages == [Outage { street: :quarry, from: 979, until: 1500 }]
@@ -95,7 +95,7 @@ test "a lit street, low mains or a street out of turn leaves the evening as it w
 
   var grid = Grid(:monday), idle = Grid(:monday)
   run_until(edit grid, second)
-  grid.obey(:put_back(street))
+  grid.make_move(:put_back(street))
   run_until(edit grid, 3600)
   run_until(edit idle, 3600)
   expect grid == idle and idle.clock_error_ms() == -67_560
@@ -105,7 +105,7 @@ test "a lit street, low mains or a street out of turn leaves the evening as it w
 test "the streets that are left come back a minute apart, from the last one that was put back" {
   var grid = Grid(:monday)
   run_until(edit grid, 2760)
-  grid.obey(:put_back(:brae))
+  grid.make_move(:put_back(:brae))
   var both = copy grid
   run_until(edit grid, 3600)
   expect grid.returns(2700, 3000)
@@ -113,7 +113,7 @@ test "the streets that are left come back a minute apart, from the last one that
   expect grid.outages.size == 7 and grid.clock_error_ms() == -79_080
 
   run_until(edit both, 2790)
-  both.obey(:put_back(:shore))
+  both.make_move(:put_back(:shore))
   run_until(edit both, 3600)
   expect both.returns(2700, 3000)
     == [(:brae, 2760), (:shore, 2790), (:boatyard, 2850), (:quarry, 2910)]
@@ -122,11 +122,11 @@ test "the streets that are left come back a minute apart, from the last one that
 
 test "every street can be put back within one second, and each cut still counts" {
   var grid = Grid(:monday)
-  grid.obey(:set_gate(0))
+  grid.make_move(:set_gate(0))
   run_until(edit grid, 600)
-  grid.obey(:set_gate(100))
+  grid.make_move(:set_gate(100))
   while grid.frequency < 49_500_000 { grid.run_for_a_second() }
-  for street in reverse Street.all { grid.obey(:put_back(street)) }
+  for street in reverse Street.all { grid.make_move(:put_back(street)) }
   expect Street.all.all(street => grid.is_lit(street))
   expect grid.outages.map(it => it.until) == List.filled(5, some(grid.second()))
 }
@@ -166,10 +166,10 @@ test "the streets and the log match a plain model, whichever are put back and wh
   var grid = Grid(evening), relays = Relays {}, made = 0, due = 0
   while grid.second() < 1800 {
     // The gate swings, so that there are many dips and recoveries for the presses to fall in.
-    grid.obey(:set_gate(if grid.second() % 600 < 250 { 0 } else { 100 }))
+    grid.make_move(:set_gate(if grid.second() % 600 < 250 { 0 } else { 100 }))
     if grid.second() == due and not presses.is_empty() {
       (street, wait) = presses[made % presses.size]
-      grid.obey(:put_back(street))
+      grid.make_move(:put_back(street))
       relays.put_back(street, grid.frequency, grid.second())
       made += 1
       due += 1 + Int(wait) % 20
@@ -193,9 +193,9 @@ test "a busy evening in which nothing is put back ends exactly as it used to" {
 
   var grid = Grid(evening)
   for second in 0..3600 {
-    if second % 300 == 0 { grid.obey(:set_gate(second * 7 % 101)) }
-    if second % 700 == 0 { grid.obey(:switch_diesel) }
-    if second % 450 == 0 { grid.obey(:switch_heaters) }
+    if second % 300 == 0 { grid.make_move(:set_gate(second * 7 % 101)) }
+    if second % 700 == 0 { grid.make_move(:switch_diesel) }
+    if second % 450 == 0 { grid.make_move(:switch_heaters) }
     grid.run_for_a_second()
   }
 

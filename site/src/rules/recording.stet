@@ -2,7 +2,7 @@
 // back to one, so that takes no longer for all the moves that were made.
 import ./causes { Cause }
 import ./evenings { Evening }
-import ./grid { Grid, Order, Still }
+import ./grid { Grid, Move, Still }
 
 pub type Recording {
   pub readonly grid: Grid,
@@ -39,10 +39,10 @@ pub fn Recording.new(evening: Evening) -> Recording {
   Recording { grid, stills: [grid.still()], causes: [] }
 }
 
-pub fn Recording.obey(edit self, order: Order) {
-  claim @grid == after_order(old @grid, order) and @causes == old @causes
+pub fn Recording.make_move(edit self, move: Move) {
+  claim @grid == after_move(old @grid, move) and @causes == old @causes
 
-  @grid.obey(order)
+  @grid.make_move(move)
 }
 
 pub fn Recording.run_for_a_second(edit self) {
@@ -75,9 +75,9 @@ pub fn Recording.up_to(self, second: Int) -> Recording {
   Recording { grid: @at(second), stills: @stills[..second + 1], causes: @causes[..second] }
 }
 
-// These two let a claim say that what happens next depends on the grid and the order alone.
-pub fn after_order(take grid: Grid, order: Order) -> Grid {
-  grid.obey(order)
+// These two let a claim say that what happens next depends on the grid and the move alone.
+pub fn after_move(take grid: Grid, move: Move) -> Grid {
+  grid.make_move(move)
   grid
 }
 

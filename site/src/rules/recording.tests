@@ -1,11 +1,11 @@
 // Each move is followed by a wait of so many seconds.
-type Moves = List<(Order, u8)>
+type Plan = List<(Move, u8)>
 
-// Returns the orders to give in each second, for ten minutes at the most.
-fn by_the_second(moves: Moves) -> List<List<Order>> {
-  var seconds: List<List<Order>> = [[]]
-  for (order, wait) in moves {
-    seconds[seconds.size - 1].push(order)
+// Returns the moves to make in each second, for ten minutes at the most.
+fn by_the_second(plan: Plan) -> List<List<Move>> {
+  var seconds: List<List<Move>> = [[]]
+  for (move, wait) in plan {
+    seconds[seconds.size - 1].push(move)
     seconds.grow_by(wait, [])
   }
 
@@ -13,23 +13,23 @@ fn by_the_second(moves: Moves) -> List<List<Order>> {
   seconds
 }
 
-fn Recording.play(edit self, seconds: [List<Order>]) {
-  for orders in seconds {
-    for order in orders { @obey(order) }
+fn Recording.play(edit self, seconds: [List<Move>]) {
+  for moves in seconds {
+    for move in moves { @make_move(move) }
     @run_for_a_second()
   }
 }
 
 test "every moment is the grid as it stood, before that second's moves" (
   evening: Evening,
-  moves: Moves,
+  plan: Plan,
 ) {
-  seconds = by_the_second(moves)
+  seconds = by_the_second(plan)
   var recording = Recording(evening), grid = Grid(evening)
   recording.play(seconds)
-  for second, orders in seconds {
+  for second, moves in seconds {
     expect recording.at(second) == grid
-    for order in orders { grid.obey(order) }
+    for move in moves { grid.make_move(move) }
     grid.run_for_a_second()
   }
 
@@ -38,10 +38,10 @@ test "every moment is the grid as it stood, before that second's moves" (
 
 test "the same moves, made again from any moment, end the same way" (
   evening: Evening,
-  moves: Moves,
+  plan: Plan,
   pick: u16,
 ) {
-  seconds = by_the_second(moves)
+  seconds = by_the_second(plan)
   from = Int(pick) % seconds.size
   var first = Recording(evening)
   first.play(seconds)

@@ -1,6 +1,6 @@
 // The real evening, and the practices that are taken over from it once it has ended.
 import ./evenings { Evening }
-import ./grid { Order }
+import ./grid { Move }
 import ./logbook { Result }
 import ./recording { Recording }
 import ./verdict { Verdict }
@@ -61,13 +61,13 @@ pub fn Session.note_a_look(edit self) {
 }
 
 // A practice is played by the same rules as the real evening.
-pub fn Session.obey(edit self, order: Order) {
+pub fn Session.make_move(edit self, move: Move) {
   require not @is_over()
 
-  claim @current().grid == recording.after_order(old @current().grid, order)
+  claim @current().grid == recording.after_move(old @current().grid, move)
   claim @is_practice() == old @is_practice() and @is_by_ear == old @is_by_ear
 
-  if edit @under_way is some(practice) { practice.obey(order) } else { @real.obey(order) }
+  if edit @under_way is some(practice) { practice.make_move(move) } else { @real.make_move(move) }
 }
 
 pub fn Session.run_for_a_second(edit self) {

@@ -17,7 +17,7 @@ test "only the real evening has a result, and only once it has ended" {
   expect session.result() == real and session.is_all_by_ear()
 
   session.take_over(0)
-  session.obey(:set_gate(61))
+  session.make_move(:set_gate(61))
   session.note_a_look()
   session.run_until(3600)
   expect Verdict.of(session.current().grid).stars() == 1
@@ -31,7 +31,7 @@ test "a practice keeps the moves from before its moment, and drops the rest" {
   (second, error_ms) = each((2700, 2940), (2281, 2940), (2280, -67_560), (1800, -67_560))
   var session = idle_monday()
   session.take_over(2280)
-  session.obey(:set_gate(72))
+  session.make_move(:set_gate(72))
   session.run_until(3600)
   session.take_over(second)
   session.run_until(3600)
@@ -41,10 +41,10 @@ test "a practice keeps the moves from before its moment, and drops the rest" {
 test "giving up a practice that was taken over from another returns to that one" {
   var session = idle_monday()
   session.take_over(2280)
-  session.obey(:set_gate(72))
+  session.make_move(:set_gate(72))
   session.run_until(3600)
   session.take_over(600)
-  session.obey(:switch_diesel)
+  session.make_move(:switch_diesel)
   session.run_until(3599)
   session.give_up_the_practice()
   expect session.is_practice() and session.current().grid.clock_error_ms() == 2940

@@ -1,5 +1,5 @@
 // How the choir sounds at a given frequency, and how a whole evening is judged.
-import ./grid { Grid, Order }
+import ./grid { Grid, Move }
 import ./mains
 import ./recording
 
@@ -53,9 +53,9 @@ pub fn Verdict.meets(self, goal: Goal) -> Bool {
 
 pub fn Verdict.stars(self) -> Int { Goal.all.count(goal => @meets(goal)) }
 
-// No order, not even putting a street back, takes a cut off the report or wins the lights' star.
-pub proof fn no_order_makes_up_for_a_cut(grid: Grid, order: Order) {
-  spec after = Verdict.of(recording.after_order(grid, order))
+// No move, not even putting a street back, takes a cut off the report or wins the lights' star.
+pub proof fn no_move_makes_up_for_a_cut(grid: Grid, move: Move) {
+  spec after = Verdict.of(recording.after_move(grid, move))
   claim after.outage_count == Verdict.of(grid).outage_count
   claim after.meets(:lights) == Verdict.of(grid).meets(:lights)
 }

@@ -1,5 +1,5 @@
 import ./evenings { Evening }
-import ./grid { Order }
+import ./grid { Move }
 import ./running { run_until }
 
 expect [49_499_999, 49_500_000, 50_500_000, 50_500_001].map(tuning)
@@ -20,11 +20,11 @@ test "each goal is met right up to its limit" {
 type Keeper = by_ear | by_meter
 
 // The plan has the minutes at which to work the other controls.
-fn Keeper.play(self, evening: Evening, plan: [(Int, Order)]) -> Verdict {
+fn Keeper.play(self, evening: Evening, plan: [(Int, Move)]) -> Verdict {
   var grid = Grid(evening), last_heard = grid.frequency
   while not grid.is_over() {
-    for (minute, order) in plan {
-      if grid.second() == minute * 60 { grid.obey(order) }
+    for (minute, move) in plan {
+      if grid.second() == minute * 60 { grid.make_move(move) }
     }
 
     if grid.second() % 30 == 0 {
@@ -34,7 +34,7 @@ fn Keeper.play(self, evening: Evening, plan: [(Int, Order)]) -> Verdict {
         :by_meter => (grid.demand() - grid.diesel.watts) / 1000
       }
 
-      grid.obey(:set_gate((balanced + (aim - grid.frequency) / 120_000).clamp(0, 100)))
+      grid.make_move(:set_gate((balanced + (aim - grid.frequency) / 120_000).clamp(0, 100)))
       last_heard = grid.frequency
     }
 

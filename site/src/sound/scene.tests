@@ -17,7 +17,7 @@ test "a scene has the grid's pitch, and only the appliances that have power" {
 test "Quarry Road's kettles are heard just when it's lit" {
   (gate, dark_streets, kettles) = each((68, 0, 3), (56, 1, 0))
   var grid = Grid(:monday)
-  grid.obey(:set_gate(gate))
+  grid.make_move(:set_gate(gate))
   run_until(edit grid, 1200)
   heard = Scene.of(grid)
   expect (heard.dark_streets, heard.kettles, heard.saws) == (dark_streets, kettles, 1)
@@ -34,12 +34,12 @@ test "the diesel starts slowly, and then turns with the mains" {
 
 test "a stopped diesel is heard to run down" {
   var grid = Grid(:monday)
-  grid.obey(:switch_diesel)
+  grid.make_move(:switch_diesel)
   run_until(edit grid, 120)
   expect Scene.of(grid).diesel_speed == 0.625
 
   run_until(edit grid, 500)
-  grid.obey(:switch_diesel)
+  grid.make_move(:switch_diesel)
   for share in [0.5, 0.0] {
     for _ in 0..100 { grid.run_for_a_second() }
     expect Scene.of(grid).diesel_speed.is_near(share * F64(grid.frequency) / 50e6, 1e-9)
@@ -48,10 +48,10 @@ test "a stopped diesel is heard to run down" {
 
 test "a diesel that's started again as it runs down doesn't lose its speed at a stroke" {
   var grid = Grid(:monday)
-  grid.obey(:switch_diesel)
+  grid.make_move(:switch_diesel)
   run_until(edit grid, 500)
-  grid.obey(:switch_diesel)
-  grid.obey(:switch_diesel)
+  grid.make_move(:switch_diesel)
+  grid.make_move(:switch_diesel)
   expect grid.diesel.watts == 40_000
   expect Scene.of(grid).diesel_speed.is_near(F64(grid.frequency) / 50e6, 1e-9)
 

@@ -105,7 +105,7 @@ view DieselPanel() {
       class="lever"
       class.thrown={@engine.is_on()}
       disabled={@engine.fuel_seconds == 0}
-      on.click={game.give(:switch_diesel)}
+      on.click={game.make_move(:switch_diesel)}
     >
       if @engine.is_on() { "Stop the diesel" } else { "Start the diesel" }
     </button>
@@ -146,7 +146,7 @@ view HeaterPanel() {
       class="lever"
       class.thrown={@tanks.is_postponed}
       disabled={@is_too_cold}
-      on.click={game.give(:switch_heaters)}
+      on.click={game.make_move(:switch_heaters)}
     >
       if @tanks.is_postponed { "Let them heat" } else { "Postpone them" }
     </button>

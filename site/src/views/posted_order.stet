@@ -32,7 +32,7 @@ view PutBack(street: Street) {
     aria-label={@command.label}
     aria-keyshortcuts={@command.keys}
     disabled={not game.island.protection.is_next_back(street)}
-    on.click={game.give(:put_back(street))}
+    on.click={game.make_move(:put_back(street))}
   >
     "Put back"
   </button>
