@@ -31,28 +31,30 @@ pub fn choose(evening: Evening) {
   @phase = :welcome
 }
 
-pub fn begin(is_by_ear: Bool) {
+pub fn begin(is_towel_down: Bool) {
   samples.stop()
-  @session = Session(@island.evening, is_by_ear)
-  start_play(is_by_ear)
+  @session = Session(@island.evening, is_by_ear: is_towel_down)
+  start_play(is_towel_down)
 }
 
-pub fn take_over(is_by_ear: Bool) {
+pub fn take_over(is_towel_down: Bool) {
   moment.stop_listening()
   @session.take_over(moment.second)
-  start_play(is_by_ear)
+  start_play(is_towel_down)
 }
 
-fn start_play(is_by_ear: Bool) {
+fn start_play(is_towel_down: Bool) {
   Loudspeaker.switch_on()
-  if is_by_ear { towel.lower() } else { towel.lift() }
+  if is_towel_down { towel.lower() } else { towel.lift() }
   @phase = :playing
   Window.scroll_to("top")
 }
 
-pub fn move_towel() {
+pub fn lift_or_lower_the_towel() {
   if towel.is_down { towel.lift() } else { towel.lower() }
-  @session.note_a_look()
+
+  // Whichever way it has gone, it has been up.
+  @session.note_the_towel_was_up()
 }
 
 pub fn make_move(move: Move) {

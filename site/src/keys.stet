@@ -71,7 +71,7 @@ pub fn press(event: KeyEvent) {
     :diesel => game.make_move(:switch_diesel)
     :heaters => game.make_move(:switch_heaters)
     :put_back(street) => game.make_move(:put_back(street))
-    :towel => game.move_towel()
+    :towel => game.lift_or_lower_the_towel()
     :listen => moment.listen_or_stop()
     :mute => speaker.mute_or_unmute()
     :pause if game.phase == :paused => game.carry_on()

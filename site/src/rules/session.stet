@@ -7,6 +7,8 @@ import ./verdict { Verdict }
 
 pub type Session {
   pub readonly real: Recording,
+
+  // This is true for as long as the towel has never been lifted in the real evening.
   is_by_ear: Bool,
 
   // This is the practice that has a report, and then the one that's being played.
@@ -56,7 +58,7 @@ pub fn Session.result(self) -> Result? {
   Result { stars: outcome.stars(), is_by_ear: @is_by_ear, in_tune_percent: outcome.in_tune_percent }
 }
 
-pub fn Session.note_a_look(edit self) {
+pub fn Session.note_the_towel_was_up(edit self) {
   if not @real.grid.is_over() { @is_by_ear = false }
 }
 

@@ -18,7 +18,7 @@ test "only the real evening has a result, and only once it has ended" {
 
   session.take_over(0)
   session.make_move(:set_gate(61))
-  session.note_a_look()
+  session.note_the_towel_was_up()
   session.run_until(3600)
   expect Verdict.of(session.current().grid).stars() == 1
   expect session.result() is none and not session.is_all_by_ear()

@@ -4,7 +4,6 @@ import widgets/shortcuts { KeyCaps }
 import ../game
 import ../rules/demand
 import ../rules/diesel { Diesel }
-import ../rules/grid { Grid }
 import ../rules/heaters { Heaters }
 import ./finger { Landing }
 import ./words
@@ -94,6 +93,8 @@ view GateSlider() {
 
 view DieselPanel() {
   live engine = game.island.diesel
+  live offer =
+    "{words.kilowatts(diesel.full_watts)}, after {words.minutes(diesel.warm_up_seconds)} to warm"
 
   <section class="panel diesel" aria-label="Diesel">
     <header>
@@ -109,7 +110,9 @@ view DieselPanel() {
     >
       if @engine.is_on() { "Stop the diesel" } else { "Start the diesel" }
     </button>
-    <p class="state" class.trouble={@engine.fuel_seconds == 0}>{diesel_state(@engine)}</p>
+    <p class="state" class.trouble={@engine.fuel_seconds == 0}>
+      {words.diesel_state(@engine) else @offer}
+    </p>
     <Reserve
       name="Fuel"
       left={@engine.fuel_seconds}
@@ -117,18 +120,6 @@ view DieselPanel() {
       reading={words.minutes(@engine.fuel_seconds)}
     />
   </section>
-}
-
-pub fn diesel_state(engine: Diesel) -> Text {
-  match engine.engine {
-    :warming(left) => "Warming up, {words.minutes(left)} to go"
-    :running if engine.watts < diesel.full_watts => "Taking up the load"
-    :running => "At full power"
-    :stopped if engine.fuel_seconds == 0 => "Out of fuel"
-    :stopped if engine.watts > 0 => "Running down"
-    :stopped =>
-      "{words.kilowatts(diesel.full_watts)}, after {words.minutes(diesel.warm_up_seconds)} to warm"
-  }
 }
 
 view HeaterPanel() {
@@ -140,7 +131,7 @@ view HeaterPanel() {
     <header>
       <h2><Icon name={icons.bath}/>"Heaters"</h2>
       <KeyCaps keys="h"/>
-      <strong>{words.kilowatts(heater_watts(game.island))}</strong>
+      <strong>{words.heater_power(game.island)}</strong>
     </header>
     <button
       class="lever"
@@ -150,7 +141,9 @@ view HeaterPanel() {
     >
       if @tanks.is_postponed { "Let them heat" } else { "Postpone them" }
     </button>
-    <p class="state" class.trouble={@is_too_cold or not @has_power}>{heater_state(game.island)}</p>
+    <p class="state" class.trouble={@is_too_cold or not @has_power}>
+      {words.heater_state(game.island)}
+    </p>
     <Reserve
       name="Hot water"
       left={@tanks.seconds_in_hand()}
@@ -158,18 +151,6 @@ view HeaterPanel() {
       reading={words.minutes(@tanks.seconds_in_hand())}
     />
   </section>
-}
-
-pub fn heater_watts(island: Grid) -> Int {
-  if island.is_lit(demand.heater_street) { island.heaters.watts() } else { 0 }
-}
-
-pub fn heater_state(island: Grid) -> Text {
-  tanks = island.heaters
-  if not island.is_lit(demand.heater_street) { return "{demand.heater_street.title} is cut off" }
-  if tanks.is_postponed { return "Off, and cooling" }
-  if not tanks.can_be_postponed() { return "Too cold to wait" }
-  if tanks.is_catching_up() { "Catching up" } else { "Keeping the baths hot" }
 }
 
 view Reserve(name: Str, left: Int, full: Int, reading: Str) {

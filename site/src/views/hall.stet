@@ -7,7 +7,7 @@ import ../sound/songs { Part, Vowel }
 import ../soundtrack
 import ../towel
 import ./furniture { Piano, Refrigerator, Walls }
-import ./singers { Figure }
+import ./singers { SingerPicture }
 
 pub view Hall() {
   live seen = soundtrack.seen
@@ -35,7 +35,7 @@ pub view Hall() {
       <Refrigerator is_humming={@seen.is_hall_lit}/>
       <Piano is_playing={@is_rehearsing} is_glaring={@tuning != :in_tune}/>
       for singer in singers.choir {
-        <Figure
+        <SingerPicture
           singer={singer}
           vowel={vowel_of(@seen, singer.part)}
           tuning={@tuning}
@@ -63,7 +63,7 @@ pub view Hall() {
 
 fn shown_cents(frequency: Int) -> Int { verdict.cents(frequency).clamp(-100, 100) }
 
-table complaint(tuning: Tuning, is_by_ear: Bool) -> Str {
+table complaint(tuning: Tuning, is_towel_down: Bool) -> Str {
   _     | true  => "“Somebody is out of tune, and it isn't the piano.”"
   :flat | false => "“You're flat, choir! We're sinking!”"
   _     | false => "“Sharp! Come down from there!”"

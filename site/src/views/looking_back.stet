@@ -3,8 +3,6 @@ import icons { Icon }
 import widgets/shortcuts { KeyCaps }
 import ../game
 import ../moment
-import ../rules/diesel { Diesel }
-import ./controls
 import ./words
 
 pub view LookingBack() {
@@ -23,10 +21,10 @@ pub view LookingBack() {
           }
         </button>
         <KeyCaps keys="l"/>
-        <button disabled={game.island.is_over()} on.click={game.take_over(is_by_ear: false)}>
+        <button disabled={game.island.is_over()} on.click={game.take_over(is_towel_down: false)}>
           <Icon name={icons.gauge}/>"Take over with the meters"
         </button>
-        <button disabled={game.island.is_over()} on.click={game.take_over(is_by_ear: true)}>
+        <button disabled={game.island.is_over()} on.click={game.take_over(is_towel_down: true)}>
           <Icon name={icons.ear}/>"Take over by ear"
         </button>
       </div>
@@ -52,22 +50,12 @@ view Figures() {
     <Figure
       name="Diesel"
       value={words.kilowatts(@island.diesel.watts)}
-      note={diesel_note(@island.diesel)}
+      note={words.diesel_state(@island.diesel) else "Stopped"}
     />
     <Figure name="Fuel" value={words.minutes(@island.diesel.fuel_seconds)}/>
-    <Figure
-      name="Heaters"
-      value={words.kilowatts(controls.heater_watts(@island))}
-      note={controls.heater_state(@island)}
-    />
+    <Figure name="Heaters" value={words.heater_power(@island)} note={words.heater_state(@island)}/>
     <Figure name="Hot water" value={words.minutes(@island.heaters.seconds_in_hand())}/>
   </dl>
-}
-
-// The control's own words for an idle diesel are an offer of 40 kW, which would read as a figure.
-fn diesel_note(engine: Diesel) -> Text {
-  is_idle = not engine.is_on() and engine.watts == 0 and engine.fuel_seconds > 0
-  if is_idle { "Stopped" } else { controls.diesel_state(engine) }
 }
 
 view Figure(name: Str, value: Str, note: Str? = none) {

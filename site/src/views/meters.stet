@@ -28,7 +28,7 @@ pub view Meters() {
         <div><dt>"Demand"</dt><dd>{words.kilowatts(@island.demand())}</dd></div>
       </dl>
     }
-    <button class="small" on.click={game.move_towel()}>
+    <button class="small" on.click={game.lift_or_lower_the_towel()}>
       if towel.is_down {
         <Icon name={icons.eye}/>"Lift the tea towel"
       } else {

@@ -28,7 +28,7 @@ table eyebrows(tuning: Tuning) -> Literal {
 }
 
 // `lift` is how far the singer stretches up for a sharp note, or sags for a flat one.
-pub view Figure(singer: Singer, vowel: Vowel?, tuning: Tuning, lift: Int) {
+pub view SingerPicture(singer: Singer, vowel: Vowel?, tuning: Tuning, lift: Int) {
   <g class="singer" transform="translate({singer.x} {singer.y})">
     <rect x="-5" y="0" width="10" height="24" fill={singer.skin}/>
     <path d="M -23 130 V 38 Q -23 18 -6 18 Q 0 25 6 18 Q 23 18 23 38 V 130 Z" fill={singer.jersey}/>

@@ -3,14 +3,14 @@ import ../game
 import ../rules/protection { Street }
 
 // A street's houses stand side by side on the line y, and are centered on x.
-data Plot { x: Int, y: Int, walls: List<Literal> }
+data Ground { x: Int, y: Int, walls: List<Literal> }
 
-table plot_of(street: Street) -> Plot {
-  :quarry   => Plot { x: 300, y: 158, walls: ["#8d8794", "#a08d7c", "#77869a"] }
-  :boatyard => Plot { x: 296, y: 266, walls: ["#9a5648", "#5f7f86", "#8a7357"] }
-  :shore    => Plot { x: 478, y: 266, walls: ["#b07a80", "#c0a260", "#6589a8", "#b5ada0", "#6f9a86"] }
-  :brae     => Plot { x: 470, y: 154, walls: ["#b5ada0", "#8f7f9c", "#b5ada0", "#a88468"] }
-  :hall     => Plot { x: 668, y: 266, walls: [] }
+table ground_of(street: Street) -> Ground {
+  :quarry   => Ground { x: 300, y: 158, walls: ["#8d8794", "#a08d7c", "#77869a"] }
+  :boatyard => Ground { x: 296, y: 266, walls: ["#9a5648", "#5f7f86", "#8a7357"] }
+  :shore    => Ground { x: 478, y: 266, walls: ["#b07a80", "#c0a260", "#6589a8", "#b5ada0", "#6f9a86"] }
+  :brae     => Ground { x: 470, y: 154, walls: ["#b5ada0", "#8f7f9c", "#b5ada0", "#a88468"] }
+  :hall     => Ground { x: 668, y: 266, walls: [] }
 }
 
 pub view Streets() {
@@ -31,17 +31,17 @@ table feeder(street: Street) -> Literal {
 }
 
 view Row(street: Street) {
-  live plot = plot_of(street)
+  live ground = ground_of(street)
   live kettles = game.island.running(:kettle, street)
   live saws = game.island.running(:saw, street)
 
   <g class="street" class.lit={game.island.is_lit(street)} data-street={street.name}>
     <path class="wire" d={feeder(street)}/>
-    <g transform="translate({@plot.x} {@plot.y})">
-      for i, wall in @plot.walls key i {
+    <g transform="translate({@ground.x} {@ground.y})">
+      for i, wall in @ground.walls key i {
         <House
-          x={34 * i - 17 * @plot.walls.size}
-          height={22 + (i * 7 + @plot.x) % 3 * 4}
+          x={34 * i - 17 * @ground.walls.size}
+          height={22 + (i * 7 + @ground.x) % 3 * 4}
           wall={wall}
         />
       }

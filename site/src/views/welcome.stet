@@ -33,10 +33,10 @@ pub view Welcome() {
       </div>
       <p class="advice">{evenings.advice(game.island.evening)}</p>
       <div class="begin">
-        <button class="primary" on.click={game.begin(is_by_ear: true)}>
+        <button class="primary" on.click={game.begin(is_towel_down: true)}>
           <Icon name={icons.ear}/>"Play by ear"
         </button>
-        <button on.click={game.begin(is_by_ear: false)}>
+        <button on.click={game.begin(is_towel_down: false)}>
           <Icon name={icons.gauge}/>"Play with the meters"
         </button>
         <small>"The hour takes three minutes."</small>

@@ -1,4 +1,7 @@
-// How the page writes its figures.
+// How the page writes its figures, and says what the diesel and the heaters are doing.
+import ../rules/demand
+import ../rules/diesel { Diesel }
+import ../rules/grid { Grid }
 import ../rules/mains
 import ../rules/verdict
 
@@ -28,6 +31,30 @@ pub fn pitch(frequency: Int) -> Text {
 pub fn clock_error(ms: Int) -> Text {
   if ms == 0 { return "dead right" }
   "{(F64(ms.abs()) / 1000.0).to_fixed(2)} s " + if ms < 0 { "slow" } else { "fast" }
+}
+
+// Returns none for a diesel that's standing ready, which each screen puts in its own way.
+pub fn diesel_state(engine: Diesel) -> Text? {
+  match engine.engine {
+    :warming(left) => "Warming up, {minutes(left)} to go"
+    :running if engine.watts < diesel.full_watts => "Taking up the load"
+    :running => "At full power"
+    :stopped if engine.fuel_seconds == 0 => "Out of fuel"
+    :stopped if engine.watts > 0 => "Running down"
+    :stopped => none
+  }
+}
+
+pub fn heater_power(island: Grid) -> Text {
+  kilowatts(if island.is_lit(demand.heater_street) { island.heaters.watts() } else { 0 })
+}
+
+pub fn heater_state(island: Grid) -> Text {
+  tanks = island.heaters
+  if not island.is_lit(demand.heater_street) { return "{demand.heater_street.title} is cut off" }
+  if tanks.is_postponed { return "Off, and cooling" }
+  if not tanks.can_be_postponed() { return "Too cold to wait" }
+  if tanks.is_catching_up() { "Catching up" } else { "Keeping the baths hot" }
 }
 
 expect [-61_020, 0, 20].map(clock_error) == ["61.02 s slow", "dead right", "0.02 s fast"]
