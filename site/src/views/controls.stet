@@ -5,7 +5,7 @@ import ../game
 import ../rules/demand
 import ../rules/diesel { Diesel }
 import ../rules/heaters { Heaters }
-import ./finger { Landing }
+import ./finger { Drag }
 import ./words
 
 pub view Controls() {
@@ -52,27 +52,11 @@ const handle_pixels = 17.6
 // The browser sets this for the mouse, the keys and a tap. It would also set it as soon as a finger
 // landed, so the styles keep it from following fingers, and a sideways drag is followed here.
 view GateSlider() {
-  var landing: Landing? = none
-  var is_dragging = false
+  var drag = Drag(:gate)
 
-  fn land(event: PointerEvent) {
-    @landing = if event.touch or event.pen { Landing.of(event) } else { none }
-    @is_dragging = false
-  }
-
-  fn follow(event: PointerEvent, slack: F64) {
-    from = @landing else return
-    if from.pointer != event.id { return }
-    if from.has_gone_sideways(event, slack) { @is_dragging = true }
-    if not @is_dragging { return }
+  fn set_to(event: PointerEvent) {
     share = (event.x - handle_pixels / 2.0) / (event.width - handle_pixels)
     game.set_gate((share * 100.0).round().to_int_clamped())
-  }
-
-  // A finger that lifts hasn't scrolled, so any drag that's too long for a tap counts.
-  fn lift(event: PointerEvent) {
-    follow(event, finger.least_slack)
-    @landing = none
   }
 
   <input
@@ -84,10 +68,10 @@ view GateSlider() {
     style.--opened="{game.island.hydro.gate_percent()}%"
     value={Int(game.island.hydro.setting)}
     on.input={game.set_gate(value)}
-    on.pointerdown={land(event)}
-    on.pointermove={follow(event, finger.most_slack)}
-    on.pointerup={lift(event)}
-    on.pointercancel={@landing = none}
+    on.pointerdown={_ = @drag.land(event)}
+    on.pointermove={if @drag.follow(event) { set_to(event) }}
+    on.pointerup={if @drag.lift(event) { set_to(event) }}
+    on.pointercancel={@drag.let_go()}
   />
 }
 

@@ -5,7 +5,7 @@ import ../rules/evenings
 import ../rules/recording { Recording }
 import ./causes { CausesKey, Power, Switches, Unannounced }
 import ./chart { Diary, Key, Paper, Pen, Plot }
-import ./finger { Landing }
+import ./finger { Drag }
 import ./words
 
 pub view Strip(played: Recording) {
@@ -36,39 +36,31 @@ pub view Strip(played: Recording) {
   </Paper>
 }
 
-// A drag remembers what it last chose, so that a trembling hand doesn't hold up someone listening.
-data Drag { from: Landing, chosen: Int? = none }
-
 // This is exactly as wide as the hour.
 view Scrubber(children: view()) {
-  var drag: Drag? = none
+  var drag = Drag(:strip)
 
-  fn press(event: PointerEvent) {
-    if event.button != 0 { return }
-    @drag = Drag { from: Landing.of(event) }
-    follow(event, is_lifted: false)
+  // This is what the drag last chose, so that a trembling hand doesn't hold up someone listening.
+  var chosen: Int? = none
+
+  fn land(event: PointerEvent) {
+    if not @drag.land(event) { return }
+    @chosen = none
+    if @drag.follow(event) { set_to(event) }
   }
 
-  fn follow(event: PointerEvent, is_lifted: Bool) {
-    held = @drag else return
-    if held.from.pointer != event.id { return }
-
-    // A finger may only mean to scroll the page, until it moves along the strip or ends a tap.
-    is_along = held.from.has_gone_sideways(event)
-    is_tap = is_lifted and not held.from.has_gone_up_or_down(event)
-    if event.touch and held.chosen is none and not is_along and not is_tap { return }
-
+  fn set_to(event: PointerEvent) {
     second = nearest_moment(event.x / event.width)
-    if held.chosen != second { moment.look_at(second) }
-    @drag = if is_lifted { none } else { Drag { ..held, chosen: second } }
+    if @chosen != second { moment.look_at(second) }
+    @chosen = second
   }
 
   <div
     class="scrubber"
-    on.pointerdown={press(event)}
-    on.pointermove={follow(event, is_lifted: false)}
-    on.pointerup={follow(event, is_lifted: true)}
-    on.pointercancel={@drag = none}
+    on.pointerdown={land(event)}
+    on.pointermove={if @drag.follow(event) { set_to(event) }}
+    on.pointerup={if @drag.lift(event) { set_to(event) }}
+    on.pointercancel={@drag.let_go()}
   >
     children()
   </div>
