@@ -1,10 +1,10 @@
 // The welcome's samples, which can be heard before playing to learn what a mistake sounds like.
 import ./speaker { Loudspeaker }
 
-pub table Sample | label: Str         | pitch: F64 {
-  flat           | "Too little power" | 0.97
-  in_tune        | "Just right"       | 1.0
-  sharp          | "Too much"         | 1.03
+pub table Sample | label: Str         | frequency: Int {
+  flat           | "Too little power" | 48_500_000
+  in_tune        | "Just right"       | 50_000_000
+  sharp          | "Too much"         | 51_500_000
 }
 
 // This is none on every other screen, since beginning an evening stops it.

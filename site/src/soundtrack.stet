@@ -9,7 +9,7 @@ import ./speaker { Loudspeaker }
 pub live seen = match game.phase {
   :welcome if samples.playing is some(sample) => Scene {
     rehearsal: game.island.evening,
-    pitch: sample.pitch,
+    pitch: scene.pitch_of(sample.frequency),
     is_hall_lit: true,
   }
   :welcome | :paused => Scene {}

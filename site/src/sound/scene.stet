@@ -58,7 +58,7 @@ pub fn Scene.of(grid: Grid) -> Scene {
   }
 
   if grid.is_over() { return Scene { is_over: true } }
-  pitch = F64(grid.frequency) / F64(mains.nominal)
+  pitch = pitch_of(grid.frequency)
   Scene {
     rehearsal: grid.evening,
     seconds: songs.seconds_long * F64(grid.second()) / F64(evenings.seconds_long),
@@ -70,6 +70,8 @@ pub fn Scene.of(grid: Grid) -> Scene {
     diesel_speed: speed_of(grid.diesel, pitch),
   }
 }
+
+pub fn pitch_of(frequency: Int) -> F64 { F64(frequency) / F64(mains.nominal) }
 
 // Only what time has run through is struck, and not what a jump has landed on or passed over.
 pub fn Scene.sounds_a_breaker_after(self, before: Scene) -> Bool {
