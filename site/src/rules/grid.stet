@@ -1,20 +1,23 @@
 // The whole island, a second at a time. The brief's three rules are claimed here, and so are those
 // for water, fuel and heat. The claims spell out their figures, so a part's constant can't drift.
+//
+// The type comes first, then the ways to make and read a grid, then the two things that change one,
+// which are a move and a second. The spec functions are together at the end.
 import ./demand { Appliance }
 import ./diesel { Diesel }
 import ./evenings { Evening }
 import ./heaters { Heaters }
 import ./hydro { Hydro, Percent }
 import ./mains { Frequency, TownClock }
+import ./outages { Outage, has_no_stale_cut, is_logged_as_dark, log_outages }
 import ./protection { Protection, Street }
+import ./still { Still }
 
 // This opening meets the lamps and the heaters exactly, so every evening begins in balance.
 const first_gate = 56
 
 // These are all the things that the player can do to the grid.
 pub type Move = set_gate(Percent) | switch_diesel | switch_heaters | put_back(Street)
-
-pub data Outage { street: Street, from: Int, until: Int? = none }
 
 pub type Grid {
   pub readonly evening: Evening,
@@ -83,10 +86,6 @@ pub type Grid {
       and @joules_left() <= old @joules_left()
   }
 
-spec fn Grid.joules_left(self) -> Int { @hydro.pond_joules + @diesel.joules_left() }
-
-spec fn Grid.frequency_at(self, second: Int) -> Int { @trace.get(second) else @frequency }
-
 pub fn Grid.new(evening: Evening) -> Grid {
   // An evening starts with just the water and fuel that it allows, and with hot baths.
   claim result.evening == evening and result.heaters.owed_joules == 0
@@ -108,6 +107,25 @@ pub fn Grid.new(evening: Evening) -> Grid {
   }
 }
 
+// This is here and not in still.stet because only this file can build a Grid.
+pub fn Grid.back_at(self, still: Still) -> Grid {
+  proved require @goes_on_from(still.whole)
+
+  claim result == still.whole
+
+  Grid {
+    evening: @evening,
+    frequency: still.frequency,
+    hydro: still.hydro,
+    diesel: still.diesel,
+    heaters: still.heaters,
+    protection: still.protection,
+    outages: still.outages,
+    clock: still.clock,
+    trace: @trace[..still.second],
+  }
+}
+
 pub fn Grid.second(self) -> Int { @trace.size }
 
 pub fn Grid.is_over(self) -> Bool { @second() == evenings.seconds_long }
@@ -120,9 +138,6 @@ pub fn Grid.supply(self) -> Int {
   @hydro.watts() + @diesel.watts
 }
 
-// The turbine gets what the gate lets through, if the pond and the stream have that much.
-spec fn Grid.turbine_watts(self) -> Int { min(@hydro.gate_watts, @hydro.pond_joules + 30_000) }
-
 pub fn Grid.demand(self) -> Int {
   claim never panics
 
@@ -132,18 +147,6 @@ pub fn Grid.demand(self) -> Int {
 
   rated = demand.rated_watts(@evening.happenings(), @second(), @protection, @heaters.watts())
   mains.drawn_at(@frequency, rated)
-}
-
-// A dark street draws nothing.
-spec fn Grid.load_of(self, street: Street) -> Int {
-  if not @is_lit(street) { return 0 }
-  demand.street_watts(street, @evening.happenings(), @second(), @heater_watts())
-}
-
-// Heaters that are on take 18 kW, and up to half as much again for the heat that's owed.
-spec fn Grid.heater_watts(self) -> Int {
-  if @heaters.is_postponed or not @is_lit(:brae) { return 0 }
-  18_000 + min(@heaters.owed_joules, 9000)
 }
 
 // Returns how many of these appliances are switched on in a street, and have power.
@@ -219,13 +222,6 @@ pub fn Grid.make_move(edit self, move: Move) {
       log_outages(edit @outages, @protection, @trace.size)
     }
   }
-}
-
-spec fn Grid.is_put_back_by(self, move: Move, street: Street) -> Bool {
-  move == :put_back(street)
-    and @frequency >= 49_500_000
-    and not @is_lit(street)
-    and @is_lit_beyond(street)
 }
 
 pub fn Grid.run_for_a_second(edit self) {
@@ -311,115 +307,49 @@ pub fn Grid.run_for_a_second(edit self) {
   log_outages(edit @outages, @protection, @trace.size)
 }
 
-// A grid as it once stood, less its trace. That only ever grows, so a later grid still has it.
-pub type Still {
-  second: Int,
-  frequency: Frequency,
-  hydro: Hydro,
-  diesel: Diesel,
-  heaters: Heaters,
-  protection: Protection,
-  outages: List<Outage>,
-  clock: TownClock,
-  pub readonly whole: ProofOnly<Grid>,
-}
-  claim @second == @whole.trace.size
-    and @frequency == @whole.frequency
-    and @hydro == @whole.hydro
-    and @diesel == @whole.diesel
-    and @heaters == @whole.heaters
-    and @protection == @whole.protection
-    and @outages == @whole.outages
-    and @clock == @whole.clock
+// The rest of the file is the spec functions that the claims are written in. None of them runs, and
+// those that look like the code are kept apart from it so that one slip can't change both.
 
-pub fn Grid.still(self) -> Still {
-  claim result.whole == self
-
-  Still {
-    second: @second(),
-    frequency: @frequency,
-    hydro: @hydro,
-    diesel: @diesel,
-    heaters: @heaters,
-    protection: @protection,
-    outages: @outages,
-    clock: @clock,
-    whole: proof_only(self),
-  }
+// Moves a value toward a target by at most one step.
+spec fn nearer(value: Int, target: Int, step: Int) -> Int {
+  if value < target { min(value + step, target) } else { max(value - step, target) }
 }
 
-pub spec fn Grid.goes_on_from(self, earlier: Grid) -> Bool {
-  @evening == earlier.evening
-    and earlier.trace.size <= @trace.size
-    and @trace[..earlier.trace.size] == earlier.trace
-}
-
-pub fn Grid.back_at(self, still: Still) -> Grid {
-  proved require @goes_on_from(still.whole)
-
-  claim result == still.whole
-
-  Grid {
-    evening: @evening,
-    frequency: still.frequency,
-    hydro: still.hydro,
-    diesel: still.diesel,
-    heaters: still.heaters,
-    protection: still.protection,
-    outages: still.outages,
-    clock: still.clock,
-    trace: @trace[..still.second],
-  }
-}
-
+// Every street that comes after this one in the posted order is lit.
 spec fn Grid.is_lit_beyond(self, street: Street) -> Bool {
   every later: Street {
     if Int(later) > Int(street) { @is_lit(later) }
   }
 }
 
-spec fn nearer(value: Int, target: Int, step: Int) -> Int {
-  if value < target { min(value + step, target) } else { max(value - step, target) }
+spec fn Grid.is_put_back_by(self, move: Move, street: Street) -> Bool {
+  move == :put_back(street)
+    and @frequency >= 49_500_000
+    and not @is_lit(street)
+    and @is_lit_beyond(street)
 }
 
-spec fn is_logged_as_dark(outages: [Outage], street: Street) -> Bool {
-  any outage in outages { outage.street == street and outage.until is none }
+// The turbine gets what the gate lets through, if the pond and the stream have that much.
+spec fn Grid.turbine_watts(self) -> Int { min(@hydro.gate_watts, @hydro.pond_joules + 30_000) }
+
+// A dark street draws nothing.
+spec fn Grid.load_of(self, street: Street) -> Int {
+  if not @is_lit(street) { return 0 }
+  demand.street_watts(street, @evening.happenings(), @second(), @heater_watts())
 }
 
-spec fn has_no_stale_cut(outages: [Outage], protection: Protection) -> Bool {
-  every i, outage in outages {
-    if outage.until is none {
-      not protection.is_lit(outage.street) and every j, other in outages {
-        j == i or other.street != outage.street or other.until is not none
-      }
-    }
-  }
+// Heaters that are on take 18 kW, and up to half as much again for the heat that's owed.
+spec fn Grid.heater_watts(self) -> Int {
+  if @heaters.is_postponed or not @is_lit(:brae) { return 0 }
+  18_000 + min(@heaters.owed_joules, 9000)
 }
 
-fn log_outages(edit outages: List<Outage>, protection: Protection, second: Int) {
-  claim outages.is_empty()
-    == (old outages.is_empty() and every street: Street { protection.is_lit(street) })
-  claim every street: Street {
-    protection.is_lit(street) or is_logged_as_dark(outages, street)
-  }
+spec fn Grid.joules_left(self) -> Int { @hydro.pond_joules + @diesel.joules_left() }
 
-  // The earlier entries keep their street and their start, and any new one is for a fresh cut.
-  claim every i, outage in outages {
-    if (old outages).get(i) is some(before) {
-      outage.street == before.street and outage.from == before.from
-    } else {
-      outage.from == second
-        and not protection.is_lit(outage.street)
-        and not is_logged_as_dark(old outages, outage.street)
-    }
-  }
+spec fn Grid.frequency_at(self, second: Int) -> Int { @trace.get(second) else @frequency }
 
-  for street in Street.all {
-    open = outages.find_where(outage => outage.street == street and outage.until is none)
-    if open is some(at) {
-      if protection.is_lit(street) { outages[at].until = second }
-    } else if not protection.is_lit(street) {
-      outages.push(Outage { street, from: second })
-    }
-  }
+pub spec fn Grid.goes_on_from(self, earlier: Grid) -> Bool {
+  @evening == earlier.evening
+    and earlier.trace.size <= @trace.size
+    and @trace[..earlier.trace.size] == earlier.trace
 }

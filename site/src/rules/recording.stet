@@ -2,7 +2,8 @@
 // back to one, so that takes no longer for all the moves that were made.
 import ./causes { Cause }
 import ./evenings { Evening }
-import ./grid { Grid, Move, Still }
+import ./grid { Grid, Move }
+import ./still { Still }
 
 pub type Recording {
   pub readonly grid: Grid,
@@ -36,7 +37,7 @@ pub fn Recording.new(evening: Evening) -> Recording {
   claim result.grid == Grid(evening) and result.moment(0) == result.grid
 
   grid = Grid(evening)
-  Recording { grid, stills: [grid.still()], causes: [] }
+  Recording { grid, stills: [Still.of(grid)], causes: [] }
 }
 
 pub fn Recording.make_move(edit self, move: Move) {
@@ -54,7 +55,7 @@ pub fn Recording.run_for_a_second(edit self) {
 
   @causes.push(Cause.of(@grid))
   @grid.run_for_a_second()
-  @stills.push(@grid.still())
+  @stills.push(Still.of(@grid))
 }
 
 pub fn Recording.at(self, second: Int) -> Grid {

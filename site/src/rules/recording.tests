@@ -1,3 +1,5 @@
+import ./outages { Outage }
+
 // Each move is followed by a wait of so many seconds.
 type Plan = List<(Move, u8)>
 
@@ -55,10 +57,10 @@ test "a cut that ended later is still going on at a moment within it" {
   var recording = Recording(:monday)
   recording.play(List.filled(3600, []))
   expect recording.at(978).outages == []
-  expect recording.at(979).outages == [grid.Outage { street: :quarry, from: 979 }]
+  expect recording.at(979).outages == [Outage { street: :quarry, from: 979 }]
 
   // The relay's minute of good mains had begun before this moment, and still counts.
   var again = recording.up_to(1520)
   again.play(List.filled(25, []))
-  expect again.grid.outages == [grid.Outage { street: :quarry, from: 979, until: 1545 }]
+  expect again.grid.outages == [Outage { street: :quarry, from: 979, until: 1545 }]
 }

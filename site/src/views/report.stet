@@ -1,8 +1,9 @@
 // How the evening went: the whole pitch trace, the clock's error, and who lost their lights.
 import ../game
 import ../rules/evenings { Evening }
-import ../rules/grid { Grid, Outage }
+import ../rules/grid { Grid }
 import ../rules/mains
+import ../rules/outages { Outage }
 import ../rules/recording { Recording }
 import ../rules/verdict { Verdict }
 import ./clock_face { ClockFace }
