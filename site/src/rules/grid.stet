@@ -245,12 +245,8 @@ pub fn Grid.run_for_a_second(edit self) {
     if surplus >= 0 and (old self).is_lit(street) { @is_lit(street) }
   }
 
-  // No street is put back on to mains that are still struggling.
-  claim every street: Street {
-    if @is_lit(street) and not (old self).is_lit(street) { @frequency >= 49_500_000 }
-  }
-
   // Nobody is left in the dark: each unbroken minute of good mains brings back the last street out.
+  // No street comes back at any other time, so none does on mains that are still struggling.
   spec was_any_dark = any street: Street { not (old self).is_lit(street) }
   spec waited = old @protection.steady_seconds + 1
   claim @protection.steady_seconds

@@ -46,17 +46,23 @@ pub fn Protection.watch_for_a_second(edit self, frequency: Frequency) {
     if frequency < street.cut_below { @dark_count = max(@dark_count, Int(street) + 1) }
   }
 
-  is_recovering = @dark_count > 0 and frequency >= restore_from
-  @steady_seconds = if is_recovering { @steady_seconds + 1 } else { 0 }
-  if @steady_seconds == restore_seconds {
-    @dark_count -= 1
+  if @dark_count == 0 or frequency < restore_from {
     @steady_seconds = 0
+  } else if @steady_seconds + 1 < restore_seconds {
+    @steady_seconds += 1
+  } else {
+    @bring_one_back()
   }
 }
 
 pub fn Protection.put_back(edit self, street: Street, frequency: Frequency) {
-  if frequency >= restore_from and @is_next_back(street) {
-    @dark_count -= 1
-    @steady_seconds = 0
-  }
+  if frequency >= restore_from and @is_next_back(street) { @bring_one_back() }
+}
+
+// Lights the last street that went off, and starts the minute again for any that are left.
+fn Protection.bring_one_back(edit self) {
+  require @dark_count > 0
+
+  @dark_count -= 1
+  @steady_seconds = 0
 }
